@@ -1,0 +1,21 @@
+# Notes
+
+## Open questions about the spec
+- **What is "the stated tolerance"?** The spec states none. It's 0.01° unless `--tolerance` gives
+  another, and it's measured as the one turn that takes the stored orientation to the original.
+- **What is "the intended motion"?** A shot only has orientations at its frames. Between two
+  neighbors, the camera is taken to turn at an even speed, about one axis, the shorter way round.
+- **How large is a "swing"?** More than 0.1° from the intended motion, unless `--swing` gives another
+  limit. That's about five pixels of a 2K picture through a 40° lens.
+- **Which axis orders are "permitted"?** The six that use each axis once, unless `--orders` lists fewer.
+- **Should a move that still swings be written?** It is, and the exit code is 1.
+
+## Rules that must always hold
+1. Every frame number in my shot is in the move file exactly once, and no other is.
+2. On each of those frames, the old reader points the camera where I did, within the tolerance.
+3. No stored angle jumps by more than half a turn from one frame to the next.
+4. The whole shot uses one axis order, and it's one that I permitted.
+5. If the old reader still swings between two frames, I'm told which.
+6. A run that fails leaves my files as they were.
+
+## Other rules
