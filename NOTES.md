@@ -19,3 +19,7 @@
 6. A run that fails leaves my files as they were.
 
 ## Other rules
+- A shot is refused if it has no frames, or repeats a frame number, even with the same orientation.
+- A frame number is a whole number within 10^14 of zero. Beyond that, the old reader's floats can't
+  name a time between two frames.
+- A quaternion may have any length but zero, as it could for the old writer.

@@ -1,0 +1,57 @@
+// A shot is the command's input: the camera's orientation on each of its frames.
+import csv
+import ./orientation { Orientation }
+
+// The old reader takes a time as a float. Beyond this, that's too coarse to fall between frames.
+const max_frame = 100_000_000_000_000
+
+pub type Frame = Int where -max_frame <= it <= max_frame
+pub data Pose { frame: Frame, orientation: Orientation }
+
+pub type Shot { pub readonly poses: List<Pose> }
+  claim @poses.size > 0
+  claim every at in 1..@poses.size { @poses[at - 1].frame < @poses[at].frame }
+
+pub type ShotError = no_frames | repeated_frame(Frame) | no_orientation(Frame)
+
+pub ShotError is Shown {
+  fn text(self) -> LogLine {
+    match self {
+      :no_frames => "the shot has no frames"
+      :repeated_frame(frame) => "frame {frame} appears more than once"
+      :no_orientation(frame) => "frame {frame}: the quaternion is zero or isn't finite"
+    }
+  }
+}
+
+// The poses may come in any order.
+pub fn Shot.new(poses: [Pose]) -> Shot {
+  claim if succeeds { is_permutation(result.poses, poses) }
+  claim succeeds == (poses.size > 0 and has_distinct_frames(poses))
+
+  if poses.is_empty() { fail ShotError.no_frames }
+  sorted = poses.sorted_by(pose => pose.frame)
+  for at in 1..sorted.size {
+    if sorted[at - 1].frame == sorted[at].frame { fail ShotError.repeated_frame(sorted[at].frame) }
+  }
+
+  Shot { poses: sorted }
+}
+
+spec fn has_distinct_frames(poses: [Pose]) -> Bool {
+  every j in 0..poses.size {
+    every i in 0..j { poses[i].frame != poses[j].frame }
+  }
+}
+
+data Row { frame: Frame, qw: F64, qx: F64, qy: F64, qz: F64 }
+Row is csv.Csv
+
+pub fn Shot.from_csv(text: Str) -> Shot {
+  rows = csv.decode<Row>(text, ',', csv.RecordOptions { trim_cells: true })
+  Shot.new(rows.map(row => {
+    pointing = orientation.from_parts(row.qw, row.qx, row.qy, row.qz)
+      else fail ShotError.no_orientation(row.frame)
+    Pose { frame: row.frame, orientation: pointing }
+  }))
+}
