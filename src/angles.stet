@@ -1,0 +1,100 @@
+// The three rounded angles that a move file stores for a frame, and what they mean.
+import extra/space { EulerOrder, Quat }
+import ./orientation { Orientation }
+
+pub type Degrees = Decimal(3)
+
+pub const half_turn: Degrees = 180
+pub const full_turn: Degrees = 360
+
+// Which turn is made first, second and last, about the world's fixed axes. The library names an
+// order by axes that move with the camera, which is the same three turns in reverse.
+pub table Order | about_moving_axes: EulerOrder {
+  xyz           | :zyx
+  xzy           | :yzx
+  yxz           | :zxy
+  yzx           | :xzy
+  zxy           | :yxz
+  zyx           | :xyz
+}
+
+// The angles are in the order that they're applied, whichever axes those are.
+pub data Angles { first: Degrees, middle: Degrees, last: Degrees }
+
+// Returns the angles as a file lists them, about x, y and z.
+pub fn Angles.columns(self, order: Order) -> [Degrees; 3] {
+  match order {
+    :xyz => [@first, @middle, @last]
+    :xzy => [@first, @last, @middle]
+    :yxz => [@middle, @first, @last]
+    :yzx => [@last, @first, @middle]
+    :zxy => [@middle, @last, @first]
+    :zyx => [@last, @middle, @first]
+  }
+}
+
+// Returns the usual angles for an orientation: the middle within 90°, and the others within 180°.
+pub fn Angles.of(pointing: Orientation, order: Order) -> Angles {
+  (last, middle, first) = pointing.to_euler(order.about_moving_axes)
+  Angles {
+    first: rounded(first.to_degrees()),
+    middle: rounded(middle.to_degrees()),
+    last: rounded(last.to_degrees()),
+  }
+}
+
+pub fn rounded(degrees: F64) -> Degrees {
+  Degrees.from_float(degrees, :half_even) else panic("an orientation's angles are finite")
+}
+
+// Returns the other angles for the same orientation, which go over the pole of the middle axis.
+pub fn Angles.flipped(self) -> Angles {
+  Angles { first: @first + half_turn, middle: half_turn - @middle, last: @last + half_turn }
+}
+
+// Returns the orientation at `share` of the way along a straight line from these angles to `end`.
+pub fn Angles.blend(self, end: Angles, share: F64, order: Order) -> Orientation {
+  Quat.from_euler(
+    order.about_moving_axes,
+    radians_along(@last, end.last, share),
+    radians_along(@middle, end.middle, share),
+    radians_along(@first, end.first, share),
+  )
+}
+
+fn radians_along(start: Degrees, end: Degrees, share: F64) -> F64 {
+  (F64(start) + F64(end - start) * share).to_radians()
+}
+
+// Adds whole turns to each angle, to bring it within half a turn of the one before.
+pub fn Angles.unwrapped(self, previous: Angles) -> Angles {
+  claim differ_by_whole_turns(result, self)
+  claim within_half_turn(result, previous)
+  claim if within_half_turn(self, previous) { result == self }
+
+  Angles {
+    first: unwrap(@first, previous.first),
+    middle: unwrap(@middle, previous.middle),
+    last: unwrap(@last, previous.last),
+  }
+}
+
+fn unwrap(angle: Degrees, previous: Degrees) -> Degrees {
+  step = (angle - previous) % full_turn
+  if step > half_turn { return previous + step - full_turn }
+  if step < -half_turn { return previous + step + full_turn }
+  previous + step
+}
+
+// These two count in thousandths of a degree, and share no constant with the code.
+pub spec fn within_half_turn(a: Angles, b: Angles) -> Bool {
+  -180_000 <= a.first.units - b.first.units <= 180_000
+    and -180_000 <= a.middle.units - b.middle.units <= 180_000
+    and -180_000 <= a.last.units - b.last.units <= 180_000
+}
+
+pub spec fn differ_by_whole_turns(a: Angles, b: Angles) -> Bool {
+  (a.first.units - b.first.units) % 360_000 == 0
+    and (a.middle.units - b.middle.units) % 360_000 == 0
+    and (a.last.units - b.last.units) % 360_000 == 0
+}

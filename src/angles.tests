@@ -1,0 +1,35 @@
+import ./orientation { degrees_between }
+
+fn Angles.pointing(self, order: Order) -> Orientation { @blend(self, 0.0, order) }
+
+test "an orientation's angles, and their flip, give it back" (w: i8, x: i8, y: i8, z: i8) {
+  original = orientation.from_parts(F64(w), F64(x), F64(y), F64(z)) else return
+  for order in Order.all {
+    usual = Angles.of(original, order)
+    expect usual.middle.abs() <= 90 and usual.first.abs() <= 180 and usual.last.abs() <= 180
+    expect degrees_between(usual.pointing(order), original) <= 0.0015
+    expect degrees_between(usual.flipped().pointing(order), original) <= 0.0015
+  }
+}
+
+test "an orientation at or beside gimbal lock is kept too" {
+  order = each(Order.all)
+  middle = each(90.0, -90.0) + each(0.0, 1e-12, -1e-9, 1e-6, -1e-4, 1e-2)
+  original = Quat.from_euler(order.about_moving_axes, 0.7, middle.to_radians(), -2.1)
+  expect degrees_between(Angles.of(original, order).pointing(order), original) <= 0.0015
+}
+
+test "a turn about one axis lands in that axis's column" {
+  order = each(Order.all)
+  axis = each(0..3)
+  var parts = [0.0, 0.0, 0.0, 15.0.to_radians().cos()], expected = [Degrees(0); 3]
+  parts[axis] = 15.0.to_radians().sin()
+  expected[axis] = 30
+  expect Angles.of(Quat { parts }, order).columns(order) == expected
+}
+
+test "unwrapping takes the short way, and leaves exactly half a turn alone" {
+  previous = Angles { first: 179, middle: -900, last: 0 }
+  expect Angles { first: -179, middle: 170, last: -180 }.unwrapped(previous)
+    == Angles { first: 181, middle: -910, last: -180 }
+}
