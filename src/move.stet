@@ -1,0 +1,46 @@
+// A move is the command's output: one axis order, and three angles for each frame.
+import ./angles { Angles, Order, differ_by_whole_turns, within_half_turn }
+import ./shot { Frame, Shot }
+
+pub data Key { frame: Frame, angles: Angles }
+
+pub type Move { pub readonly order: Order, pub readonly keys: List<Key> }
+  // No stored angle jumps by more than half a turn between neighboring frames.
+  claim every at in 1..@keys.size { within_half_turn(@keys[at].angles, @keys[at - 1].angles) }
+
+// The move has the shot's frames, in the same order, and no others.
+pub spec fn has_frames_of(move: Move, shot: Shot) -> Bool {
+  move.keys.size == shot.poses.size
+    and every at, key in move.keys { key.frame == shot.poses[at].frame }
+}
+
+// Gives each of the shot's frames its chosen angles, with whole turns added where they would jump.
+pub fn Move.new(shot: Shot, order: Order, chosen: [Angles]) -> Move {
+  proved require chosen.size == shot.poses.size
+  claim result.order == order and has_frames_of(result, shot)
+  claim every at, key in result.keys { differ_by_whole_turns(key.angles, chosen[at]) }
+
+  var keys = List<Key>()
+  for at, pose in shot.poses {
+    stored = if keys.last() is some(previous) {
+      chosen[at].unwrapped(previous.angles)
+    } else {
+      chosen[at]
+    }
+
+    keys.push(Key { frame: pose.frame, angles: stored })
+  }
+
+  Move { order, keys }
+}
+
+// Returns the file's text, in the format that legacy/camera_move.py describes.
+pub fn Move.file_text(self) -> Text {
+  var text = "camera-move 1\norder {@order.name}\n"
+  for key in @keys {
+    [x, y, z] = key.angles.columns(@order)
+    text.add("{key.frame} {x} {y} {z}\n")
+  }
+
+  text
+}
