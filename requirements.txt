@@ -1,0 +1,1 @@
+# files: legacy/camera_move.py

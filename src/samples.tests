@@ -1,0 +1,36 @@
+// Shots for the other modules' tests.
+import extra/space { Quat }
+import ./old_module { OldModule, OldPose }
+import ./orientation { Orientation }
+import ./shot { Pose, Shot }
+
+// Each of these is a turn about one of the world's axes.
+pub fn about_x(degrees: F64) -> Orientation { about(0, degrees) }
+pub fn about_y(degrees: F64) -> Orientation { about(1, degrees) }
+pub fn about_z(degrees: F64) -> Orientation { about(2, degrees) }
+
+fn about(axis: Int, degrees: F64) -> Orientation {
+  half = degrees.to_radians() / 2.0
+  var parts = [0.0, 0.0, 0.0, half.cos()]
+  parts[axis] = half.sin()
+  Quat { parts }
+}
+
+// Turns about x, then y and then z. It's at gimbal lock for the order xyz when y is 90°.
+pub fn xyz(x: F64, y: F64, z: F64) -> Orientation { about_z(z).times(about_y(y)).times(about_x(x)) }
+
+// Numbers the frames from 1.
+pub fn shot_of(orientations: [Orientation]) -> Shot {
+  Shot.new(List.filled_by(orientations.size, at => {
+    Pose { frame: at + 1, orientation: orientations[at] }
+  }))
+}
+
+pub fn old_writers_file(shot: Shot, order: Str) -> Text {
+  poses = shot.poses.map(pose => {
+    [x, y, z, w] = pose.orientation.parts
+    OldPose { frame: pose.frame, w, x, y, z }
+  })
+
+  OldModule.write(poses, order)
+}
