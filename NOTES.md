@@ -23,3 +23,5 @@
 - A frame number is a whole number within 10^14 of zero. Beyond that, the old reader's floats can't
   name a time between two frames.
 - A quaternion may have any length but zero, as it could for the old writer.
+- Neighboring frames are those next to each other in the sorted shot, even if numbers are skipped.
+- If two neighbors are half a turn apart, either way round counts as the intended motion.

@@ -1,0 +1,79 @@
+// Plays a move file through the old reader, and compares what it shows with the shot.
+import ./angles { Degrees }
+import ./motion { Motion, sample_count, share_at }
+import ./move { Move }
+import ./old_module { OldKey, OldMove }
+import ./orientation { degrees_between }
+import ./shot { Frame, Pose, Shot }
+
+// Rounding three angles can turn the camera by 0.0015°, so no writer could promise less than this.
+pub const rounding_allowance: Degrees = 0.002
+
+pub type Tolerance = Degrees where rounding_allowance <= it <= 180
+pub type SwingLimit = Degrees where 0 <= it <= 180
+
+pub data Limits {
+  tolerance: Tolerance = 0.01,  // how far off the camera may be on a frame
+  swing: SwingLimit = 0.1,      // how far it may stray between frames without being flagged
+}
+
+// How far the old reader strays from the intended motion between two neighboring frames.
+pub data Step { from: Frame, to: Frame, deviation: Degrees }
+
+pub data Playback { worst_frame_error: Degrees, steps: List<Step> }
+
+pub fn Playback.swings(self, limit: SwingLimit) -> List<Step> {
+  @steps.filter(step => step.deviation > limit)
+}
+
+// Either of these means a bug in the writer, or that the old reader has changed.
+pub type Mismatch = misread | out_of_tolerance(Frame)
+
+pub Mismatch is Shown {
+  fn text(self) -> LogLine {
+    match self {
+      :misread => "the old reader doesn't read back the angles that were chosen"
+      :out_of_tolerance(frame) => "the old reader shows frame {frame} outside the tolerance"
+    }
+  }
+}
+
+// Fails unless the old reader finds exactly `move` in `text`, and every frame is within tolerance.
+pub fn verify(text: Str, move: Move, shot: Shot, tolerance: Tolerance) -> Playback {
+  played = OldMove.read(text)
+  if played.order() != move.order.name or played.keys() != keys_as_floats(move) {
+    fail Mismatch.misread
+  }
+
+  compare(played, shot, tolerance)
+}
+
+fn keys_as_floats(move: Move) -> List<OldKey> {
+  move.keys.map(key => {
+    [x, y, z] = key.angles.columns(move.order)
+    OldKey { frame: key.frame, x: F64(x), y: F64(y), z: F64(z) }
+  })
+}
+
+pub fn compare(played: OldMove, shot: Shot, tolerance: Tolerance) -> Playback {
+  var worst_frame_error = 0.0, steps = List<Step>()
+  on_frames = played.orientations_at(shot.poses.map(pose => F64(pose.frame)))
+  for at, pose in shot.poses {
+    frame_error = degrees_between(on_frames[at], pose.orientation)
+    if not (frame_error <= F64(tolerance)) { fail Mismatch.out_of_tolerance(pose.frame) }
+    worst_frame_error = max(worst_frame_error, frame_error)
+    if at > 0 { steps.push(play_step(played, shot.poses[at - 1], pose)) }
+  }
+
+  Playback { worst_frame_error: angles.rounded(worst_frame_error), steps }
+}
+
+fn play_step(played: OldMove, start: Pose, end: Pose) -> Step {
+  times = List.filled_by(sample_count, sample => {
+    F64(start.frame) + F64(end.frame - start.frame) * share_at(sample)
+  })
+
+  intended = Motion.between(start.orientation, end.orientation)
+  deviation = intended.deviation(played.orientations_at(times))
+  Step { from: start.frame, to: end.frame, deviation: angles.rounded(deviation) }
+}
