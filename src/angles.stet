@@ -79,6 +79,27 @@ pub fn Angles.unwrapped(self, previous: Angles) -> Angles {
   }
 }
 
+// Returns every way to unwrap these angles. A step of exactly half a turn can go in either
+// direction.
+pub fn Angles.unwrappings(self, previous: Angles) -> List<Angles> {
+  nearest = @unwrapped(previous)
+  var all = List<Angles>()
+  for first in both_ways(nearest.first, previous.first) {
+    for middle in both_ways(nearest.middle, previous.middle) {
+      for last in both_ways(nearest.last, previous.last) {
+        all.push(Angles { first, middle, last })
+      }
+    }
+  }
+
+  all
+}
+
+fn both_ways(angle: Degrees, previous: Degrees) -> List<Degrees> {
+  step = angle - previous
+  if step.abs() == half_turn { [angle, previous - step] } else { [angle] }
+}
+
 fn unwrap(angle: Degrees, previous: Degrees) -> Degrees {
   step = (angle - previous) % full_turn
   if step > half_turn { return previous + step - full_turn }

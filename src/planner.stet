@@ -26,8 +26,7 @@ fn Cost.plus(self, other: Cost) -> Cost {
   }
 }
 
-fn step_cost(start: Angles, next: Angles, intended: Motion, order: Order, limits: Limits) -> Cost {
-  end = next.unwrapped(start)
+fn step_cost(start: Angles, end: Angles, intended: Motion, order: Order, limits: Limits) -> Cost {
   seen = List.filled_by(sample_count, sample => start.blend(end, share_at(sample), order))
   deviation = angles.rounded(intended.deviation(seen))
   steps = [end.first - start.first, end.middle - start.middle, end.last - start.last]
@@ -38,8 +37,32 @@ fn step_cost(start: Angles, next: Angles, intended: Motion, order: Order, limits
   }
 }
 
-// The cheapest way to reach one of a frame's candidates, and the previous frame's candidate on it.
-data Arrival { cost: Cost, from: Size }
+// The cheapest way to reach one of a frame's candidates. `angles` are the candidate's, unwrapped,
+// and `from` is the position of the arrival that comes before it, on the previous frame.
+data Arrival { cost: Cost, angles: Angles, from: Size }
+
+fn cheapest_arrival(
+  candidate: Angles,
+  previous: [Arrival],
+  cost_of_step: fn(Angles, Angles) -> Cost,
+) -> Arrival {
+  var ways = List<Arrival>()
+  for from, start in previous {
+    for end in candidate.unwrappings(start.angles) {
+      ways.push(Arrival {
+        cost: start.cost.plus(cost_of_step(start.angles, end)),
+        angles: end,
+        from,
+      })
+    }
+  }
+
+  cheapest(ways)
+}
+
+fn cheapest(arrivals: [Arrival]) -> Arrival {
+  arrivals.min_by(arrival => arrival.cost) else panic("every frame has a candidate")
+}
 
 data Route { order: Order, cost: Cost, angles: List<Angles> }
 
@@ -48,37 +71,27 @@ fn cheapest_route(shot: Shot, order: Order, limits: Limits) -> Route {
   claim result.order == order and result.angles.size == shot.poses.size
 
   choices = candidates.for_each_frame(shot, order)
-  var costs = choices[0].map(_ => Cost {})
-  var came_from = List<List<Size>>()
+  var arrivals: List<List<Arrival>> = [
+    choices[0].map(start => Arrival { cost: Cost {}, angles: start, from: 0 }),
+  ]
+
   for at in 1..choices.size {
     intended = Motion.between(shot.poses[at - 1].orientation, shot.poses[at].orientation)
-    arrivals = choices[at].map(next => {
-      ways = List.filled_by(costs.size, from => {
-        costs[from].plus(step_cost(choices[at - 1][from], next, intended, order, limits))
+    arrivals.push(choices[at].map(candidate => {
+      cheapest_arrival(candidate, arrivals[at - 1], (start, end) => {
+        step_cost(start, end, intended, order, limits)
       })
-
-      from = find_cheapest(ways)
-      Arrival { cost: ways[from], from }
-    })
-
-    costs = arrivals.map(arrival => arrival.cost)
-    came_from.push(arrivals.map(arrival => arrival.from))
+    }))
   }
 
-  var choice = find_cheapest(costs)
-  cost = costs[choice]
-  var chosen = List<Angles>()
-  for at in reverse 0..choices.size {
-    chosen.push(choices[at][choice])
-    if at > 0 { choice = came_from[at - 1][choice] }
+  finish = cheapest(arrivals[arrivals.size - 1])
+  var chosen = List.filled(arrivals.size, finish.angles), from = finish.from
+  for at in reverse 0..arrivals.size - 1 {
+    chosen[at] = arrivals[at][from].angles
+    from = arrivals[at][from].from
   }
 
-  chosen.reverse()
-  Route { order, cost, angles: chosen }
-}
-
-fn find_cheapest(costs: [Cost]) -> Size {
-  costs.find_min_by(cost => cost) else panic("every frame has a candidate")
+  Route { order, cost: finish.cost, angles: chosen }
 }
 
 // If several orders are equally good, the first of them is used.

@@ -53,8 +53,16 @@ fn total_cost(shot: Shot, chosen: [Angles], order: Order) -> Cost {
   var total = Cost {}
   for at in 1..chosen.size {
     intended = Motion.between(shot.poses[at - 1].orientation, shot.poses[at].orientation)
-    total = total.plus(step_cost(chosen[at - 1], chosen[at], intended, order, Limits {}))
+    ends = chosen[at].unwrappings(chosen[at - 1])
+    costs = ends.map(end => step_cost(chosen[at - 1], end, intended, order, Limits {}))
+    total = total.plus(costs.min() else panic("there's always a way to unwrap"))
   }
 
   total
+}
+
+test "an angle that steps by exactly half a turn goes the way that the camera did" {
+  roll = each(10.0, -10.0)
+  shot = shot_of([xyz(0.0, 40.0, each(0.0, 90.0)), xyz(roll, 40.0, 180.0)])
+  expect play(shot, [:xyz]).steps[0].deviation < 10
 }
