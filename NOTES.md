@@ -25,3 +25,8 @@
 - A quaternion may have any length but zero, as it could for the old writer.
 - Neighboring frames are those next to each other in the sorted shot, even if numbers are skipped.
 - If two neighbors are half a turn apart, either way round counts as the intended motion.
+- Of the moves that it tries, the command picks the one that strays least beyond the swing limit, added
+  up over the shot, and then the one that strays least in all, in whole hundredths of a degree for
+  each step. If orders tie, the first that's listed wins.
+- A frame within the tolerance of gimbal lock (less 0.002° for rounding) may be moved onto it.
+- The first frame has the angles that the old writer would give it, unless it's at gimbal lock.

@@ -4,18 +4,20 @@ import ./orientation { Orientation }
 
 pub type Degrees = Decimal(3)
 
+pub const quarter_turn: Degrees = 90
 pub const half_turn: Degrees = 180
 pub const full_turn: Degrees = 360
 
 // Which turn is made first, second and last, about the world's fixed axes. The library names an
-// order by axes that move with the camera, which is the same three turns in reverse.
-pub table Order | about_moving_axes: EulerOrder {
-  xyz           | :zyx
-  xzy           | :yzx
-  yxz           | :zxy
-  yzx           | :xzy
-  zxy           | :yxz
-  zyx           | :xyz
+// order by axes that move with the camera, which is the same three turns in reverse. An order is
+// cyclic if it follows x, y, z, x.
+pub table Order | about_moving_axes: EulerOrder | is_cyclic: Bool {
+  xyz           | :zyx                          | true
+  xzy           | :yzx                          | false
+  yxz           | :zxy                          | false
+  yzx           | :xzy                          | true
+  zxy           | :yxz                          | true
+  zyx           | :xyz                          | false
 }
 
 // The angles are in the order that they're applied, whichever axes those are.
@@ -51,6 +53,23 @@ pub fn rounded(degrees: F64) -> Degrees {
 pub fn Angles.flipped(self) -> Angles {
   Angles { first: @first + half_turn, middle: half_turn - @middle, last: @last + half_turn }
 }
+
+// At a pole, where the middle angle is 90° or -90°, the first and last axes line up. That's gimbal
+// lock. There the first angle can be anything, as long as the last makes up for it.
+//
+// Moves the usual angles onto the nearer pole, and gives them a new first angle.
+pub fn Angles.on_pole(self, first: Degrees, order: Order) -> Angles {
+  is_upper = @middle > 0
+  shift = first - @first
+  Angles {
+    first,
+    middle: if is_upper { quarter_turn } else { -quarter_turn },
+    last: if is_upper == order.is_cyclic { @last + shift } else { @last - shift },
+  }
+}
+
+// Returns how far `on_pole` turns the camera.
+pub fn Angles.distance_to_pole(self) -> Degrees { quarter_turn - @middle.abs() }
 
 // Returns the orientation at `share` of the way along a straight line from these angles to `end`.
 pub fn Angles.blend(self, end: Angles, share: F64, order: Order) -> Orientation {

@@ -13,7 +13,10 @@ const deviation_grain: Degrees = 0.01
 data Cost {
   excess: Degrees = 0,  // the deviation beyond the swing limit, which is 0 if nothing is flagged
   deviation: Int = 0,   // all the deviation, in grains
-  travel: i128 = 0,     // the squares of the angles' steps, which are least when they're even
+
+  // The squares of the first angle's steps. That angle is free on a pole, where this keeps it
+  // still, or spreads its change evenly.
+  twist: i128 = 0,
 }
 
 Cost is Ordered
@@ -22,18 +25,22 @@ fn Cost.plus(self, other: Cost) -> Cost {
   Cost {
     excess: @excess + other.excess,
     deviation: @deviation + other.deviation,
-    travel: @travel + other.travel,
+    twist: @twist + other.twist,
   }
+}
+
+// Orders are compared without the twist, since each has a different first axis.
+fn Cost.is_visibly_less(self, other: Cost) -> Bool {
+  (@excess, @deviation) < (other.excess, other.deviation)
 }
 
 fn step_cost(start: Angles, end: Angles, intended: Motion, order: Order, limits: Limits) -> Cost {
   seen = List.filled_by(sample_count, sample => start.blend(end, share_at(sample), order))
   deviation = angles.rounded(intended.deviation(seen))
-  steps = [end.first - start.first, end.middle - start.middle, end.last - start.last]
   Cost {
     excess: max(deviation - limits.swing, 0),
     deviation: deviation.units / deviation_grain.units,
-    travel: steps.sum(step => step.units * step.units),
+    twist: (end.first - start.first).units.pow(2),
   }
 }
 
@@ -70,7 +77,7 @@ data Route { order: Order, cost: Cost, angles: List<Angles> }
 fn cheapest_route(shot: Shot, order: Order, limits: Limits) -> Route {
   claim result.order == order and result.angles.size == shot.poses.size
 
-  choices = candidates.for_each_frame(shot, order)
+  choices = candidates.for_each_frame(shot, order, limits.tolerance)
   var arrivals: List<List<Arrival>> = [
     choices[0].map(start => Arrival { cost: Cost {}, angles: start, from: 0 }),
   ]
@@ -103,7 +110,7 @@ pub fn plan(shot: Shot, permitted: [Order], limits: Limits) -> Move {
   var best = cheapest_route(shot, permitted[0], limits)
   for order in permitted[1..] {
     route = cheapest_route(shot, order, limits)
-    if route.cost < best.cost { best = route }
+    if route.cost.is_visibly_less(best.cost) { best = route }
   }
 
   Move.new(shot, best.order, best.angles)

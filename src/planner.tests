@@ -1,4 +1,8 @@
-import ./playback { Playback }
+import arrays
+import extra/space { Quat }
+import ./old_module { OldMove }
+import ./orientation { Orientation }
+import ./playback { Playback, Tolerance }
 import ./samples { about_x, about_y, about_z, old_writers_file, shot_of, xyz }
 
 // Plans a move, and has the old reader check it and play it.
@@ -34,13 +38,14 @@ test "a near miss of the pole is mended by another order, if one is permitted" {
 }
 
 test "of equally good orders, the first is used" {
-  still = shot_of(List.filled(each(1, 3), about_x(0.0)))
-  expect plan(still, [:zxy, :xyz], Limits {}).order == :zxy
+  tilt = shot_of(List.filled_by(each(1, 30), at => about_x(F64(at) * 7.0)))
+  first = each(Order.all)
+  expect plan(tilt, [first] + Order.all, Limits {}).order == first
 }
 
 test "the cheapest route is found, as trying every one shows" (frames: [[i8; 3]; 4], order: Order) {
   shot = shot_of(frames.map(f => xyz(F64(f[0]) * 15.0, F64(f[1]) * 15.0, F64(f[2]) * 15.0)))
-  choices = candidates.for_each_frame(shot, order)
+  choices = candidates.for_each_frame(shot, order, 0.01)
   every_cost = choices[0].flat_map(a => choices[1].flat_map(b => choices[2].flat_map(c => {
     choices[3].map(d => total_cost(shot, [a, b, c, d], order))
   })))
@@ -66,3 +71,97 @@ test "an angle that steps by exactly half a turn goes the way that the camera di
   shot = shot_of([xyz(0.0, 40.0, each(0.0, 90.0)), xyz(roll, 40.0, 180.0)])
   expect play(shot, [:xyz]).steps[0].deviation < 10
 }
+
+// A tilt about `order`'s middle axis, with the given turns about its first and last.
+fn turned(order: Order, first: F64, middle: F64, last: F64) -> Orientation {
+  Quat.from_euler(
+    order.about_moving_axes,
+    last.to_radians(),
+    middle.to_radians(),
+    first.to_radians(),
+  )
+}
+
+test "a tilt that lands exactly on the pole goes straight through" {
+  order = each(Order.all)
+  side = each(1.0, -1.0)
+  tilt = shot_of([70.0, 80.0, 90.0, 100.0].map(angle => turned(order, 35.0, side * angle, -60.0)))
+  keys = plan(tilt, [order], Limits {}).keys
+  expect keys.all(key => key.angles.first == 35 and key.angles.last == -60)
+  expect play(tilt, [order], Limits { tolerance: 0.002 }).swings(0).is_empty()
+}
+
+test "a shot that starts or ends on the pole takes its angles from the other frames" {
+  middles = each([90.0, 90.0, 80.0], [80.0, 90.0, 90.0])
+  tilt = shot_of(middles.map(angle => xyz(35.0, angle, -60.0)))
+  expect columns(tilt, :xyz) == middles.map(angle => [35, angles.rounded(angle), -60])
+}
+
+test "a rest on the pole is used to line up with the way out" {
+  rest = List.filled(4, xyz(10.0, 90.0, 10.0))
+  shot = shot_of([xyz(10.0, 80.0, 10.0)] + rest + [xyz(70.0, 80.0, 70.0)])
+  expect play(shot, [:xyz], Limits { tolerance: each(0.01, 20) }).swings(0).is_empty()
+}
+
+test "a camera that stays on the pole turns one angle, despite noise" {
+  spin = shot_of(List.filled_by(50, at => {
+    xyz(0.0, 90.0, F64(at) * 20.0).times(about_y(F64(at % 3) * 0.002)).times(about_z(0.001))
+  }))
+
+  // On the pole, it doesn't matter where the first angle stands, as long as it stands still.
+  keys = plan(spin, [:xyz], Limits {}).keys
+  start = keys[0].angles
+  for at, key in keys {
+    expect key.angles.first == start.first and key.angles.last == start.last + Degrees(at * 20)
+  }
+}
+
+test "a wider tolerance lets a near miss go through the pole" {
+  near_miss = shot_of([80.0, 85.0, 90.0, 95.0].map(angle => about_y(angle).times(about_z(0.05))))
+  expect not play(near_miss, [:xyz]).swings(0.1).is_empty()
+
+  loose = play(near_miss, [:xyz], Limits { tolerance: 0.06 })
+  expect loose.swings(0.1).is_empty() and loose.worst_frame_error == 0.05
+}
+
+// Multiples of 45° often land on a pole, or half a turn apart. The nudges are around the tolerance.
+data RoughPose { eighths: [i8; 3], nudges: [i8; 3] }
+
+fn RoughPose.orientation(self) -> Orientation {
+  [x, y, z] = arrays.map([0, 1, 2], at => F64(@eighths[at]) * 45.0 + F64(@nudges[at]) * 0.0007)
+  xyz(x, y, z)
+}
+
+test "any shot keeps its frames and orientations, and never jumps" (
+  poses: List<RoughPose>,
+  order: Order,
+  tolerance: Tolerance,
+) {
+  if poses.is_empty() { return }
+  shot = shot_of(poses.map(pose => pose.orientation()))
+  planned = plan(shot, [order], Limits { tolerance })
+  _ = playback.verify(planned.file_text(), planned, shot, tolerance)
+
+  keys = OldMove.read(planned.file_text()).keys()
+  expect keys.map(key => key.frame) == List.filled_by(poses.size, at => at + 1)
+  for at in 1..keys.size {
+    (a, b) = (keys[at - 1], keys[at])
+    expect [b.x - a.x, b.y - a.y, b.z - a.z].all(step => step.abs().round_to(3) <= 180.0)
+  }
+}
+
+// The old writer's own file isn't the baseline, since a forbidden jump can happen to stray less.
+test "no shot swings more than with its usual angles, merely unwrapped" (
+  poses: List<RoughPose>,
+  order: Order,
+) {
+  if poses.is_empty() { return }
+  shot = shot_of(poses.map(pose => pose.orientation()))
+  plain = Move.new(shot, order, shot.poses.map(pose => Angles.of(pose.orientation, order)))
+  baseline = playback.verify(plain.file_text(), plain, shot, 0.01)
+
+  // Python and the planner may round a step's deviation to different sides.
+  expect excess(play(shot, [order])) <= excess(baseline) + Degrees.units(poses.size)
+}
+
+fn excess(played: Playback) -> Degrees { played.swings(0.1).sum(step => step.deviation - 0.1) }
