@@ -7,7 +7,7 @@
   neighbors, the camera is taken to turn at an even speed, about one axis, the shorter way round.
 - **How large is a "swing"?** More than 0.1° from the intended motion, unless `--swing` gives another
   limit. That's about five pixels of a 2K picture through a 40° lens.
-- **Which axis orders are "permitted"?** The six that use each axis once, unless `--orders` lists fewer.
+- **Which axis orders are "permitted"?** The six that use each axis once, unless `--order` names fewer.
 - **Should a move that still swings be written?** It is, and the exit code is 1.
 
 ## Rules that must always hold
@@ -16,7 +16,7 @@
 3. No stored angle jumps by more than half a turn from one frame to the next.
 4. The whole shot uses one axis order, and it's one that I permitted.
 5. If the old reader still swings between two frames, I'm told which.
-6. A run that fails leaves my files as they were.
+6. My move file is never left half written or replaced by a wrong one, and my shot is never changed.
 
 ## Other rules
 - A shot is refused if it has no frames, or repeats a frame number, even with the same orientation.

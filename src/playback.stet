@@ -12,9 +12,12 @@ pub const rounding_allowance: Degrees = 0.002
 pub type Tolerance = Degrees where rounding_allowance <= it <= 180
 pub type SwingLimit = Degrees where 0 <= it <= 180
 
+pub const default_tolerance: Tolerance = 0.01
+pub const default_swing_limit: SwingLimit = 0.1
+
 pub data Limits {
-  tolerance: Tolerance = 0.01,  // how far off the camera may be on a frame
-  swing: SwingLimit = 0.1,      // how far it may stray between frames without being flagged
+  tolerance: Tolerance = default_tolerance,  // how far off the camera may be on a frame
+  swing: SwingLimit = default_swing_limit,   // how far it may stray between frames, unflagged
 }
 
 // How far the old reader strays from the intended motion between two neighboring frames.

@@ -1,0 +1,21 @@
+// What the command prints about a move that it has written.
+import ./angles { Degrees }
+import ./move { Move }
+import ./playback { Limits, Playback }
+
+pub fn describe(move: Move, played: Playback, limits: Limits) -> Text {
+  swings = played.swings(limits.swing)
+  worst_between: Degrees = played.steps.map(step => step.deviation).max() else 0
+  var text = """
+    {move.keys.size.with_noun("frame", "frames")}, axis order {move.order.name}
+    on frames: off by at most {played.worst_frame_error}° (tolerance {limits.tolerance}°)
+    between frames: off by at most {worst_between}° (swing limit {limits.swing}°)
+    {swings.size.with_noun("swing", "swings")}
+
+    """
+  for swing in swings {
+    text.add("swing: frames {swing.from} to {swing.to}, {swing.deviation}°\n")
+  }
+
+  text
+}
