@@ -26,7 +26,16 @@ pub data Step { from: Frame, to: Frame, deviation: Degrees }
 pub data Playback { worst_frame_error: Degrees, steps: List<Step> }
 
 pub fn Playback.swings(self, limit: SwingLimit) -> List<Step> {
+  claim every step in @steps { result.has(step) == (step.deviation > limit) }
+
   @steps.filter(step => step.deviation > limit)
+}
+
+// No two neighboring frames go unmeasured, and each measurement names its frames.
+spec fn covers(steps: [Step], poses: [Pose]) -> Bool {
+  steps.size == poses.size - 1 and every at, step in steps {
+    step.from == poses[at].frame and step.to == poses[at + 1].frame
+  }
 }
 
 // Either of these means a bug in the writer, or that the old reader has changed.
@@ -43,6 +52,8 @@ pub Mismatch is Shown {
 
 // Fails unless the old reader finds exactly `move` in `text`, and every frame is within tolerance.
 pub fn verify(text: Str, move: Move, shot: Shot, tolerance: Tolerance) -> Playback {
+  claim if succeeds { covers(result.steps, shot.poses) }
+
   played = OldMove.read(text)
   if played.order() != move.order.name or played.keys() != keys_as_floats(move) {
     fail Mismatch.misread
@@ -59,9 +70,13 @@ fn keys_as_floats(move: Move) -> List<OldKey> {
 }
 
 pub fn compare(played: OldMove, shot: Shot, tolerance: Tolerance) -> Playback {
+  claim if succeeds { covers(result.steps, shot.poses) }
+
   var worst_frame_error = 0.0, steps = List<Step>()
   on_frames = played.orientations_at(shot.poses.map(pose => F64(pose.frame)))
   for at, pose in shot.poses {
+    invariant if at == 0 { steps.is_empty() } else { covers(steps, shot.poses[..at]) }
+
     frame_error = degrees_between(on_frames[at], pose.orientation)
     if not (frame_error <= F64(tolerance)) { fail Mismatch.out_of_tolerance(pose.frame) }
     worst_frame_error = max(worst_frame_error, frame_error)
@@ -72,6 +87,8 @@ pub fn compare(played: OldMove, shot: Shot, tolerance: Tolerance) -> Playback {
 }
 
 fn play_step(played: OldMove, start: Pose, end: Pose) -> Step {
+  claim result.from == start.frame and result.to == end.frame
+
   times = List.filled_by(sample_count, sample => {
     F64(start.frame) + F64(end.frame - start.frame) * share_at(sample)
   })
