@@ -26,8 +26,8 @@ test "a smooth shot is written, and reported as such" with scenarios {
   with_tool(() => {
     stdout = """
       2 frames, axis order xyz
-      on frames: off by at most 0.000° (tolerance 0.010°)
-      between frames: off by at most 0.000° (swing limit 0.100°)
+      worst error on a frame: 0.000° (tolerance 0.010°)
+      worst error found between frames: 0.000° (swing limit 0.100°)
       0 swings
 
       """

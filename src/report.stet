@@ -8,8 +8,8 @@ pub fn describe(move: Move, played: Playback, limits: Limits) -> Text {
   worst_between: Degrees = played.steps.map(step => step.deviation).max() else 0
   var text = """
     {move.keys.size.with_noun("frame", "frames")}, axis order {move.order.name}
-    on frames: off by at most {played.worst_frame_error}° (tolerance {limits.tolerance}°)
-    between frames: off by at most {worst_between}° (swing limit {limits.swing}°)
+    worst error on a frame: {played.worst_frame_error}° (tolerance {limits.tolerance}°)
+    worst error found between frames: {worst_between}° (swing limit {limits.swing}°)
     {swings.size.with_noun("swing", "swings")}
 
     """
