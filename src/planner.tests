@@ -1,4 +1,3 @@
-import arrays
 import extra/space { Quat }
 import ./old_module { OldMove }
 import ./orientation { Orientation }
@@ -127,9 +126,10 @@ test "a wider tolerance lets a near miss go through the pole" {
 // Multiples of 45° often land on a pole, or half a turn apart. The nudges are around the tolerance.
 data RoughPose { eighths: [i8; 3], nudges: [i8; 3] }
 
-fn RoughPose.orientation(self) -> Orientation {
-  [x, y, z] = arrays.map([0, 1, 2], at => F64(@eighths[at]) * 45.0 + F64(@nudges[at]) * 0.0007)
-  xyz(x, y, z)
+fn RoughPose.orientation(self) -> Orientation { xyz(@degrees(0), @degrees(1), @degrees(2)) }
+
+fn RoughPose.degrees(self, axis: Int) -> F64 {
+  F64(@eighths[axis]) * 45.0 + F64(@nudges[axis]) * 0.0007
 }
 
 test "any shot keeps its frames and orientations, and never jumps" (
