@@ -20,8 +20,8 @@
 
 ## Other rules
 - A shot is refused if it has no frames, or repeats a frame number, even with the same orientation.
-- A frame number is a whole number within 10^14 of zero. Beyond that, the old reader's floats can't
-  name a time between two frames.
+- A frame number is a whole number within 10^14 of zero. Not far beyond that, the old reader's floats
+  can't name each eighth of a frame.
 - A quaternion may have any length but zero, as it could for the old writer.
 - Neighboring frames are those next to each other in the sorted shot, even if numbers are skipped.
 - If two neighbors are half a turn apart, either way round counts as the intended motion.
@@ -29,4 +29,5 @@
   up over the shot, and then the one that strays least in all, in whole hundredths of a degree for
   each step. If orders tie, the first that's listed wins.
 - A frame within the tolerance of gimbal lock (less 0.002° for rounding) may be moved onto it.
-- The first frame has the angles that the old writer would give it, unless it's at gimbal lock.
+- The first frame has the usual angles, with the middle turn within 90° and the others within 180°,
+  unless it's at gimbal lock.

@@ -2,7 +2,8 @@
 import csv
 import ./orientation { Orientation }
 
-// The old reader takes a time as a float. Beyond this, that's too coarse to fall between frames.
+// The old reader takes a time as a float. Not far beyond this, that can't hold an eighth of a
+// frame.
 const max_frame = 100_000_000_000_000
 
 pub type Frame = Int where -max_frame <= it <= max_frame
