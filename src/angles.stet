@@ -71,6 +71,11 @@ pub fn Angles.on_pole(self, first: Degrees, order: Order) -> Angles {
 // Returns how far `on_pole` turns the camera.
 pub fn Angles.distance_to_pole(self) -> Degrees { quarter_turn - @middle.abs() }
 
+// Returns how far the three angles have to go to reach `end`, added up.
+pub fn Angles.distance_to(self, end: Angles) -> Degrees {
+  (end.first - @first).abs() + (end.middle - @middle).abs() + (end.last - @last).abs()
+}
+
 // Returns the orientation at `share` of the way along a straight line from these angles to `end`.
 pub fn Angles.blend(self, end: Angles, share: F64, order: Order) -> Orientation {
   Quat.from_euler(

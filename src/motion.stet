@@ -13,36 +13,49 @@ const about_half_turn = 179.998
 
 pub fn share_at(sample: Int) -> F64 { F64(sample) / F64(sample_count - 1) }
 
-pub type Motion { path: List<Orientation>, opposite_path: List<Orientation>? }
+// An even turn about one axis. The planner asks for the eighths many times, so they're kept.
+pub type Turn { start: Orientation, vector: Vec3<F64>, eighths: List<Orientation> }
 
-pub fn Motion.between(start: Orientation, end: Orientation) -> Motion {
-  turn = start.inverse().times(end).to_rotation_vector()
-  is_ambiguous = turn.length().to_degrees() >= about_half_turn
-  Motion {
-    path: sampled(start, turn),
-    opposite_path: if is_ambiguous {
-      sampled(start, turn.scale(1.0 - tau / turn.length()))
-    } else {
-      none
-    },
-  }
+fn Turn.new(start: Orientation, vector: Vec3<F64>) -> Turn {
+  eighths = List.filled_by(sample_count, sample => turned(start, vector, share_at(sample)))
+  Turn { start, vector, eighths }
 }
 
-fn sampled(start: Orientation, turn: Vec3<F64>) -> List<Orientation> {
-  List.filled_by(sample_count, sample => {
-    start.times(Quat.from_rotation_vector(turn.scale(share_at(sample))))
-  })
+fn turned(start: Orientation, vector: Vec3<F64>, share: F64) -> Orientation {
+  start.times(Quat.from_rotation_vector(vector.scale(share)))
+}
+
+pub fn Turn.at(self, share: F64) -> Orientation { turned(@start, @vector, share) }
+pub fn Turn.degrees(self) -> F64 { @vector.length().to_degrees() }
+
+// There's one turn, or two if either way round will do.
+pub type Motion { pub readonly turns: List<Turn> }
+
+pub fn Motion.between(start: Orientation, end: Orientation) -> Motion {
+  vector = start.inverse().times(end).to_rotation_vector()
+  var turns: List<Turn> = [Turn(start, vector)]
+  if vector.length().to_degrees() >= about_half_turn {
+    turns.push(Turn(start, vector.scale(1.0 - tau / vector.length())))
+  }
+
+  Motion { turns }
+}
+
+// Returns the deviation from this motion, given a way to measure it from one turn.
+pub fn Motion.deviation_by(self, measure: fn(Turn) -> F64) -> F64 {
+  var least = measure(@turns[0])
+  for turn in @turns[1..] { least = min(least, measure(turn)) }
+  least
 }
 
 // Returns how many degrees the samples in `seen` stray from this motion, at their worst.
 pub fn Motion.deviation(self, seen: [Orientation]) -> F64 {
   require seen.size == sample_count
 
-  gap = widest_gap(@path, seen)
-  if @opposite_path is some(opposite) { min(gap, widest_gap(opposite, seen)) } else { gap }
+  @deviation_by(turn => widest_gap(turn.eighths, seen))
 }
 
-fn widest_gap(path: [Orientation], seen: [Orientation]) -> F64 {
+pub fn widest_gap(path: [Orientation], seen: [Orientation]) -> F64 {
   var widest = 0.0
   for sample, intended in path {
     widest = max(widest, degrees_between(intended, seen[sample]))
