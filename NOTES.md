@@ -27,7 +27,10 @@
 - If two neighbors are half a turn apart, either way round counts as the intended motion.
 - Of the moves that it tries, the command picks the one that strays least beyond the swing limit, added
   up over the shot, and then the one that strays least in all, in whole hundredths of a degree for
-  each step. If orders tie, the first that's listed wins.
+  each step. If orders tie, the first that's listed wins. That choice only looks at each eighth of a
+  step, so of two nearly equal moves it may pick the one whose peak is a little higher.
+- A step's deviation is rounded to 0.001° before it's compared with the swing limit. So one that's
+  less than 0.001° over the limit may go unflagged.
 - A frame within the tolerance of gimbal lock (less 0.002° for rounding) may be moved onto it.
 - The first frame has the usual angles, with the middle turn within 90° and the others within 180°,
   unless it's at gimbal lock.

@@ -54,10 +54,11 @@ It exits with 0 if it wrote a move with no swings, 1 if it wrote one with swings
 **A move file** is described in legacy/camera_move.py, which has the old writer and reader.
 
 **The intended motion** between two frames is an even turn about one axis, the shorter way round.
-It's compared at both frames and at each eighth of the way, so a swing's size can read a few percent
-low, and one that's barely over the limit can be missed.
+The old reader is compared with it at the point where it strays farthest, which a search finds to
+within 0.001°, and also at both frames and each eighth of the way.
 
-An hour of film takes about 10 seconds. A million frames take 100 seconds and 300 MB.
+An hour of film takes about 10 seconds, or up to 30 if the camera whips through nearly half a turn
+on every frame. A million frames take 100 seconds and 300 MB.
 
 ## How sure it is
 **Proved**

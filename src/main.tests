@@ -11,10 +11,18 @@ const pan_move = "camera-move 1\norder xyz\n1 0.000 0.000 179.000\n2 0.000 0.000
 // the order xyz is off by the angle whose sine is 1/3, which is 19.471°.
 const whip = "frame,qw,qx,qy,qz\n1,1,0,0,0\n2,1,0,0,0\n3,0.5,0.5,0.5,0.5\n"
 
+// In the order xyz this strays by 0.1016°, but by no more than 0.100° at any eighth of the way.
+const graze = """
+  frame,qw,qx,qy,qz
+  1,0.63658316,-0.355488816,0.58741563,0.351187215
+  2,0.689508605,0.08787901,0.713949837,-0.084444019
+  """
+
 fn with_tool(scene: fn()) {
   files: [(Str, [u8])] = [
     ("pan.csv", pan),
     ("whip.csv", whip),
+    ("graze.csv", graze),
     ("twice.csv", "{pan}2,1,0,0,0\n"),
     ("out.move", "earlier"),
   ]
@@ -44,6 +52,14 @@ test "a swing that remains is flagged, and the move is still written" with scena
     expect read_file("new.move")?.ends_with("3 90.000 0.000 90.000\n") == true
     expect run_command("whip.csv -o new.move --order xyz --swing 19.470").exit_code == 1
     expect run_command("whip.csv -o new.move --order xyz --swing 19.471").exit_code == 0
+  })
+}
+
+test "a swing that only peaks between two eighths is flagged" with scenarios {
+  with_tool(() => {
+    flagged = run_command("graze.csv -o new.move --order xyz")
+    expect flagged.exit_code == 1
+    expect flagged.stdout.ends_with("1 swing\nswing: frames 1 to 2, 0.102°\n")
   })
 }
 

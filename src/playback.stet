@@ -1,9 +1,10 @@
 // Plays a move file through the old reader, and compares what it shows with the shot.
-import ./angles { Degrees }
-import ./motion { Motion, sample_count, share_at }
-import ./move { Move }
+import ./angles { Degrees, Order }
+import ./motion { Motion, Turn, sample_count, share_at }
+import ./move { Key, Move }
 import ./old_module { OldKey, OldMove }
 import ./orientation { degrees_between }
+import ./peak
 import ./shot { Frame, Pose, Shot }
 
 // Rounding three angles can turn the camera by 0.0015°, so no writer could promise less than this.
@@ -59,7 +60,7 @@ pub fn verify(text: Str, move: Move, shot: Shot, tolerance: Tolerance) -> Playba
     fail Mismatch.misread
   }
 
-  compare(played, shot, tolerance)
+  compare(played, move.order, move.keys, shot, tolerance)
 }
 
 fn keys_as_floats(move: Move) -> List<OldKey> {
@@ -69,7 +70,14 @@ fn keys_as_floats(move: Move) -> List<OldKey> {
   })
 }
 
-pub fn compare(played: OldMove, shot: Shot, tolerance: Tolerance) -> Playback {
+// `order` and `keys` are what the file holds, and only guide the search for each step's peak.
+fn compare(
+  played: OldMove,
+  order: Order,
+  keys: [Key],
+  shot: Shot,
+  tolerance: Tolerance,
+) -> Playback {
   claim if succeeds { covers(result.steps, shot.poses) }
 
   var worst_frame_error = 0.0, steps = List<Step>()
@@ -80,20 +88,30 @@ pub fn compare(played: OldMove, shot: Shot, tolerance: Tolerance) -> Playback {
     frame_error = degrees_between(on_frames[at], pose.orientation)
     if not (frame_error <= F64(tolerance)) { fail Mismatch.out_of_tolerance(pose.frame) }
     worst_frame_error = max(worst_frame_error, frame_error)
-    if at > 0 { steps.push(play_step(played, shot.poses[at - 1], pose)) }
+    if at == 0 { continue }
+
+    previous = shot.poses[at - 1]
+    deviation = Motion.between(previous.orientation, pose.orientation)
+      .deviation_by(turn => { play_step(played, order, keys[at - 1], keys[at], turn) })
+
+    steps.push(Step { from: previous.frame, to: pose.frame, deviation: angles.rounded(deviation) })
   }
 
   Playback { worst_frame_error: angles.rounded(worst_frame_error), steps }
 }
 
-fn play_step(played: OldMove, start: Pose, end: Pose) -> Step {
-  claim result.from == start.frame and result.to == end.frame
+// Returns how far the old reader strays from one turn. It's asked for the peak, and also for each
+// eighth, which would show it if the reader didn't blend as the search expects.
+fn play_step(played: OldMove, order: Order, start: Key, end: Key, intended: Turn) -> F64 {
+  var shares = List.filled_by(sample_count, share_at)
+  shares.push(peak.find(start.angles, end.angles, order, intended))
 
-  times = List.filled_by(sample_count, sample => {
-    F64(start.frame) + F64(end.frame - start.frame) * share_at(sample)
-  })
+  (from, length) = (F64(start.frame), F64(end.frame - start.frame))
+  times = shares.map(share => from + length * share)
 
-  intended = Motion.between(start.orientation, end.orientation)
-  deviation = intended.deviation(played.orientations_at(times))
-  Step { from: start.frame, to: end.frame, deviation: angles.rounded(deviation) }
+  // Beside a large frame number a time gets rounded, so its share is worked out again.
+  motion.widest_gap(
+    times.map(time => intended.at((time - from) / length)),
+    played.orientations_at(times),
+  )
 }

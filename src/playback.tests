@@ -1,8 +1,10 @@
 import ./angles { Angles }
-import ./samples { about_y, about_z, old_writers_file, shot_of }
+import ./samples { about_y, about_z, old_writers_file, shot_of, xyz }
 
 fn old_writers_swings(shot: Shot) -> List<Step> {
-  compare(OldMove.read(old_writers_file(shot, "xyz")), shot, 0.01).swings(0.1)
+  keys =
+    shot.poses.map(pose => Key { frame: pose.frame, angles: Angles.of(pose.orientation, :xyz) })
+  compare(OldMove.read(old_writers_file(shot, "xyz")), :xyz, keys, shot, 0.01).swings(0.1)
 }
 
 fn pan() -> Shot {
@@ -32,6 +34,36 @@ test "a spin is found across a gap, and at the largest frame numbers" {
   ])
 
   expect old_writers_swings(two_frames) == [Step { from, to, deviation: 180 }]
+}
+
+// Plays one step of a move in the order xyz, whose shot is exactly those angles.
+fn deviation_of_step(from: Frame, to: Frame, start: Angles, end: Angles) -> Degrees {
+  two_frames = Shot.new([(from, start), (to, end)].map(((frame, stored)) => {
+    Pose { frame, orientation: xyz(F64(stored.first), F64(stored.middle), F64(stored.last)) }
+  }))
+
+  stepped = Move.new(two_frames, :xyz, [start, end])
+  verify(stepped.file_text(), stepped, two_frames, 0.002).steps[0].deviation
+}
+
+test "a peak between two eighths is measured, wherever the frames are" {
+  (from, to) = each(
+    (1, 2),
+    (-3, 4),
+    (99_999_999_999_999, 100_000_000_000_000),
+    (-100_000_000_000_000, 100_000_000_000_000),
+  )
+
+  // At the eighths, this step strays by no more than 0.100°.
+  start = Angles { first: -35, middle: 86, last: 25 }
+  expect deviation_of_step(from, to, start, Angles { first: -1, middle: 92, last: -15 }) == 0.102
+}
+
+test "a fast pan doesn't seem to swing where the old reader's times are coarse" {
+  from = each(1, 99_999_999_999_990, -100_000_000_000_000)
+  start = Angles { first: 12, middle: 34, last: 0 }
+  end = Angles { ..start, last: each(50, 100, 179) }
+  expect deviation_of_step(from, from + each(1, 3), start, end) == 0
 }
 
 test "an unwrapped pan plays back exactly" {

@@ -41,6 +41,41 @@ def slerp(a, b, share):
     return [math.sin((1 - share) * arc) * p + weight * q for p, q in zip(a, b)]
 
 
+def highest(measure):
+    """Returns a measure's peak over a step, by closing in on each hump that its 64ths show."""
+    sizes = [measure(part / 64) for part in range(65)]
+    peaks = list(sizes)
+    for part in range(65):
+        low, high = max(part - 1, 0), min(part + 1, 64)
+        if sizes[part] == max(sizes[low : high + 1]):
+            for _ in range(35):
+                third = (high - low) / 3
+                if measure((low + third) / 64) < measure((high - third) / 64):
+                    low += third
+                else:
+                    high -= third
+            peaks.append(measure(low / 64))
+    return max(peaks)
+
+
+def unit(parts):
+    return [part / math.hypot(*parts) for part in parts]
+
+
+def beside_the_pole(count, seed, order):
+    """Returns a shot that wanders around gimbal lock, between 0.001° and 10° from it."""
+    rng = random.Random(seed)
+    first, middle, last = map("xyz".index, order)
+    poses, angles, pole = {}, [0, 0, 0], rng.choice([90, -90])
+    for frame in range(count):
+        stride = rng.uniform(-180, 180)
+        angles[first] += stride
+        angles[middle] = pole + rng.choice([1, -1]) * 10 ** rng.uniform(-3, 1)
+        angles[last] += rng.choice([stride, -stride]) + rng.gauss(0, 5)
+        poses[frame] = to_orientation(angles, order)
+    return poses
+
+
 def tumble(count, seed, speed):
     """Returns a shot that turns about a wandering axis, and skips some frame numbers."""
     rng = random.Random(seed)
@@ -54,12 +89,14 @@ def tumble(count, seed, speed):
 
 
 class Command(unittest.TestCase):
-    def write(self, poses, *options):
+    def write(self, poses, *options, tolerance=None):
         """Runs the command, checks the spec's rules, and returns the move and its swings by frame."""
         rows = [",".join(map(repr, (frame, *poses[frame]))) for frame in poses]
         random.Random(0).shuffle(rows)
         pathlib.Path("shot.csv").write_text("\n".join(["frame,qw,qx,qy,qz", *rows]))
         command = [os.environ["PROGRAM"], "shot.csv", "--out", "shot.move", *options]
+        if tolerance:
+            command += ["--tolerance", str(tolerance)]
         run = subprocess.run(command, capture_output=True, encoding="utf-8")
         self.assertEqual(run.stderr, "")
         flagged = re.findall(r"^swing: frames (\S+) to \S+, (\S+)°$", run.stdout, re.MULTILINE)
@@ -69,30 +106,45 @@ class Command(unittest.TestCase):
         move = read_move(text)
         self.assertEqual(move.frames, sorted(poses))
         for frame, angles in zip(move.frames, move.angles):
-            self.assertLessEqual(degrees_off(angles, move.order, poses[frame]), 0.01)
+            self.assertLessEqual(degrees_off(angles, move.order, poses[frame]), tolerance or 0.01)
         exact = [list(map(decimal.Decimal, line.split()[1:])) for line in text.splitlines()[2:]]
         for before, after in zip(exact, exact[1:]):
             self.assertLessEqual(max(abs(b - a) for a, b in zip(before, after)), 180)
         return move, {int(frame): float(size) for frame, size in flagged}
 
+    def check_swings(self, poses, order, limit=0.1, tolerance=None):
+        """Checks that just the steps that swing are flagged, with their sizes to 0.001°."""
+        options = ["--order", order, "--swing", str(limit)]
+        move, swings = self.write(poses, *options, tolerance=tolerance)
+        self.assertEqual(move.order, order)
+        for start, end in zip(move.frames, move.frames[1:]):
+            worst = highest(
+                lambda share: degrees_off(
+                    move.angles_at(start + (end - start) * share),
+                    order,
+                    slerp(poses[start], poses[end], share),
+                )
+            )
+            if start in swings:
+                self.assertGreater(swings[start], limit)
+                self.assertAlmostEqual(swings[start], worst, delta=0.001)
+            else:
+                self.assertLess(worst, limit + 0.001)
+
     def test_swings_are_flagged_as_a_much_finer_look_finds_them(self):
         for seed, order in enumerate(ORDERS):
-            poses = tumble(300, seed, speed=[3, 8, 30][seed % 3])
-            move, swings = self.write(poses, "--order", order)
-            self.assertEqual(move.order, order)
-            for start, end in zip(move.frames, move.frames[1:]):
-                worst = max(
-                    degrees_off(
-                        move.angles_at(start + (end - start) * part / 64),
-                        order,
-                        slerp(poses[start], poses[end], part / 64),
-                    )
-                    for part in range(65)
-                )
-                # The command looks at eighths, so a peak between two of them can read 5% low.
-                if start in swings:
-                    self.assertTrue(0.1 < swings[start] <= worst + 0.001)
-                self.assertLessEqual(worst, swings.get(start, 0.1) * 1.05)
+            self.check_swings(tumble(300, seed, speed=[3, 8, 30][seed % 3]), order)
+
+    def test_swings_on_steps_of_any_size(self):
+        for seed, order in enumerate(ORDERS):
+            gauss = random.Random(seed).gauss
+            poses = {frame: unit([gauss(0, 1) for _ in range(4)]) for frame in range(100)}
+            self.check_swings(poses, order, limit=[0, 20][seed % 2])
+
+    def test_swings_beside_gimbal_lock(self):
+        for seed, order in enumerate(ORDERS):
+            limit, tolerance = [0.1, 0][seed % 2], [0.002, None, 2][seed % 3]
+            self.check_swings(beside_the_pole(200, seed, order), order, limit, tolerance)
 
     def test_a_long_shot(self):
         self.write(tumble(LONG_SHOT_FRAMES, seed=1, speed=2))
