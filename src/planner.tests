@@ -150,6 +150,25 @@ test "any shot keeps its frames and orientations, and never jumps" (
   }
 }
 
+fn with_usual_angles(shot: Shot, order: Order) -> Move {
+  Move.new(shot, order, shot.poses.map(pose => Angles.of(pose.orientation, order)))
+}
+
+// Adds up how far the old reader strays beyond the swing limit, at the points that the planner
+// looks at.
+fn excess_at_eighths(move: Move, shot: Shot) -> Degrees {
+  _ = playback.verify(move.file_text(), move, shot, 0.01)
+  played = OldMove.read(move.file_text())
+  var excess: Degrees = 0
+  for at in 1..shot.poses.size {
+    seen = played.orientations_at(List.filled_by(9, eighth => F64(at) + F64(eighth) / 8.0))
+    intended = Motion.between(shot.poses[at - 1].orientation, shot.poses[at].orientation)
+    excess += max(angles.rounded(intended.deviation(seen)) - 0.1, 0)
+  }
+
+  excess
+}
+
 // The old writer's own file isn't the baseline, since a forbidden jump can happen to stray less.
 test "no shot swings more than with its usual angles, merely unwrapped" (
   poses: List<RoughPose>,
@@ -157,11 +176,21 @@ test "no shot swings more than with its usual angles, merely unwrapped" (
 ) {
   if poses.is_empty() { return }
   shot = shot_of(poses.map(pose => pose.orientation()))
-  plain = Move.new(shot, order, shot.poses.map(pose => Angles.of(pose.orientation, order)))
-  baseline = playback.verify(plain.file_text(), plain, shot, 0.01)
+  baseline = excess_at_eighths(with_usual_angles(shot, order), shot)
 
   // Python and the planner may round a step's deviation to different sides.
-  expect excess(play(shot, [order])) <= excess(baseline) + Degrees.units(poses.size)
+  expect excess_at_eighths(plan(shot, [order], Limits {}), shot)
+    <= baseline + Degrees.units(poses.size)
 }
 
-fn excess(played: Playback) -> Degrees { played.swings(0.1).sum(step => step.deviation - 0.1) }
+test "the move that's best at the eighths can peak a little higher, and is reported as it is" {
+  shot = shot_of([
+    RoughPose { eighths: [0, 7, 13], nudges: [0, 0, 0] }.orientation(),
+    RoughPose { eighths: [29, 29, 29], nudges: [8, 0, 18] }.orientation(),
+  ])
+
+  (planned, usual) = (plan(shot, [:yzx], Limits {}), with_usual_angles(shot, :yzx))
+  expect excess_at_eighths(planned, shot) <= excess_at_eighths(usual, shot)
+  expect playback.verify(usual.file_text(), usual, shot, 0.01).steps[0].deviation == 49.918
+  expect play(shot, [:yzx]).steps[0].deviation == 49.921
+}
