@@ -25,6 +25,10 @@ pub data Angles { first: Degrees, middle: Degrees, last: Degrees }
 
 // Returns the angles as a file lists them, about x, y and z.
 pub fn Angles.columns(self, order: Order) -> [Degrees; 3] {
+  claim result[0] == @about('x', order)
+    and result[1] == @about('y', order)
+    and result[2] == @about('z', order)
+
   match order {
     :xyz => [@first, @middle, @last]
     :xzy => [@first, @last, @middle]
@@ -33,6 +37,11 @@ pub fn Angles.columns(self, order: Order) -> [Degrees; 3] {
     :zxy => [@middle, @last, @first]
     :zyx => [@last, @middle, @first]
   }
+}
+
+// The angle about an axis, going by where its letter stands in the order's name.
+pub spec fn Angles.about(self, axis: u8, order: Order) -> Degrees {
+  if order.name[0] == axis { @first } else if order.name[1] == axis { @middle } else { @last }
 }
 
 // Returns the usual angles for an orientation: the middle within 90°, and the others within 180°.

@@ -36,6 +36,19 @@ pub fn Move.new(shot: Shot, order: Order, chosen: [Angles]) -> Move {
 
 // Returns the file's text, in the format that legacy/camera_move.py describes.
 pub fn Move.file_text(self) -> Text {
+  // The file names one order, and then has a line for each key, in turn, and nothing else.
+  claim result.bytes
+    == "camera-move 1\norder {@order.name}\n".bytes + @keys.flat_map(key => line_of(key, @order))
+
+  // No column jumps by more than half a turn from one line to the next.
+  claim every at in 1..@keys.size {
+    every axis in "xyz".bytes {
+      step =
+        @keys[at].angles.about(axis, @order).units - @keys[at - 1].angles.about(axis, @order).units
+      -180_000 <= step <= 180_000
+    }
+  }
+
   var text = "camera-move 1\norder {@order.name}\n"
   for key in @keys {
     [x, y, z] = key.angles.columns(@order)
@@ -43,4 +56,11 @@ pub fn Move.file_text(self) -> Text {
   }
 
   text
+}
+
+spec fn line_of(key: Key, order: Order) -> [u8] {
+  x = key.angles.about('x', order)
+  y = key.angles.about('y', order)
+  z = key.angles.about('z', order)
+  "{key.frame} {x} {y} {z}\n".bytes
 }
