@@ -22,9 +22,21 @@ pub port OldModule {
 }
 
 pub fn OldMove.orientations_at(self, times: [F64]) -> List<Orientation> {
+  // Each orientation is the one that Python gave for that time.
+  claim any OldMove.quaternions_at(asked, asked_times) returned parts {
+    identical(asked, self) and identical(asked_times, times) and stand_for(parts, result)
+  }
+
   parts = @quaternions_at(times)
   List.filled_by(times.size, at => {
     orientation.from_parts(parts[4 * at], parts[4 * at + 1], parts[4 * at + 2], parts[4 * at + 3])
       else panic("the old reader returns unit quaternions")
   })
+}
+
+spec fn stand_for(parts: [F64], orientations: [Orientation]) -> Bool {
+  parts.size == 4 * orientations.size and every at, seen in orientations {
+    (w, x, y, z) = (parts[4 * at], parts[4 * at + 1], parts[4 * at + 2], parts[4 * at + 3])
+    orientation.from_parts(w, x, y, z) is some(given) and identical(seen, given)
+  }
 }

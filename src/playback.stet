@@ -51,8 +51,51 @@ pub Mismatch is Shown {
   }
 }
 
+// The old reader was given this text, and said that it holds the move's order, frames and angles.
+pub spec fn was_read_back(text: [u8], move: Move) -> Bool {
+  any OldMove.read(given) returned played {
+    given.bytes == text
+      and any OldMove.order(asked) returned order {
+        identical(asked, played) and order == move.order.name
+      }
+      and any OldMove.keys(asked) returned keys {
+        identical(asked, played) and are_keys_of(keys, move)
+      }
+  }
+}
+
+spec fn are_keys_of(keys: [OldKey], move: Move) -> Bool {
+  keys.size == move.keys.size and every at, key in move.keys {
+    keys[at].frame == key.frame
+      and keys[at].x == F64(key.angles.about('x', move.order))
+      and keys[at].y == F64(key.angles.about('y', move.order))
+      and keys[at].z == F64(key.angles.about('z', move.order))
+  }
+}
+
+// The old reader was asked for each of the shot's frames, and showed it within the tolerance.
+spec fn showed_frames(played: OldMove, shot: Shot, tolerance: Tolerance) -> Bool {
+  any OldMove.orientations_at(asked, times) returned seen {
+    identical(asked, played)
+      and times.size == shot.poses.size
+      and seen.size == shot.poses.size
+      and every at, pose in shot.poses {
+        times[at] == F64(pose.frame)
+          and degrees_between(seen[at], pose.orientation) <= F64(tolerance)
+      }
+  }
+}
+
+pub spec fn was_within_tolerance(text: [u8], shot: Shot, tolerance: Tolerance) -> Bool {
+  any OldMove.read(given) returned played {
+    given.bytes == text and showed_frames(played, shot, tolerance)
+  }
+}
+
 // Fails unless the old reader finds exactly `move` in `text`, and every frame is within tolerance.
 pub fn verify(text: Str, move: Move, shot: Shot, tolerance: Tolerance) -> Playback {
+  claim if succeeds { was_read_back(text.bytes, move) }
+  claim if succeeds { was_within_tolerance(text.bytes, shot, tolerance) }
   claim if succeeds { covers(result.steps, shot.poses) }
 
   played = OldMove.read(text)
@@ -60,7 +103,10 @@ pub fn verify(text: Str, move: Move, shot: Shot, tolerance: Tolerance) -> Playba
     fail Mismatch.misread
   }
 
-  compare(played, move.order, move.keys, shot, tolerance)
+  Playback {
+    worst_frame_error: play_frames(played, shot, tolerance),
+    steps: play_steps(played, move.order, move.keys, shot),
+  }
 }
 
 fn keys_as_floats(move: Move) -> List<OldKey> {
@@ -70,34 +116,35 @@ fn keys_as_floats(move: Move) -> List<OldKey> {
   })
 }
 
-// `order` and `keys` are what the file holds, and only guide the search for each step's peak.
-fn compare(
-  played: OldMove,
-  order: Order,
-  keys: [Key],
-  shot: Shot,
-  tolerance: Tolerance,
-) -> Playback {
-  claim if succeeds { covers(result.steps, shot.poses) }
+// Returns the worst error on any frame, or fails if that's beyond the tolerance.
+fn play_frames(played: OldMove, shot: Shot, tolerance: Tolerance) -> Degrees {
+  claim if succeeds { showed_frames(played, shot, tolerance) }
 
-  var worst_frame_error = 0.0, steps = List<Step>()
-  on_frames = played.orientations_at(shot.poses.map(pose => F64(pose.frame)))
+  var worst = 0.0
+  seen = played.orientations_at(shot.poses.map(pose => F64(pose.frame)))
   for at, pose in shot.poses {
-    invariant if at == 0 { steps.is_empty() } else { covers(steps, shot.poses[..at]) }
-
-    frame_error = degrees_between(on_frames[at], pose.orientation)
-    if not (frame_error <= F64(tolerance)) { fail Mismatch.out_of_tolerance(pose.frame) }
-    worst_frame_error = max(worst_frame_error, frame_error)
-    if at == 0 { continue }
-
-    previous = shot.poses[at - 1]
-    deviation = Motion.between(previous.orientation, pose.orientation)
-      .deviation_by(turn => { play_step(played, order, keys[at - 1], keys[at], turn) })
-
-    steps.push(Step { from: previous.frame, to: pose.frame, deviation: angles.rounded(deviation) })
+    error = degrees_between(seen[at], pose.orientation)
+    if not (error <= F64(tolerance)) { fail Mismatch.out_of_tolerance(pose.frame) }
+    worst = max(worst, error)
   }
 
-  Playback { worst_frame_error: angles.rounded(worst_frame_error), steps }
+  angles.rounded(worst)
+}
+
+// `order` and `keys` are what the file holds, and only guide the search for each step's peak.
+fn play_steps(played: OldMove, order: Order, keys: [Key], shot: Shot) -> List<Step> {
+  claim covers(result, shot.poses)
+
+  var steps = List<Step>()
+  for at in 1..shot.poses.size {
+    (start, end) = (shot.poses[at - 1], shot.poses[at])
+    intended = Motion.between(start.orientation, end.orientation)
+    deviation =
+      intended.deviation_by(turn => play_step(played, order, keys[at - 1], keys[at], turn))
+    steps.push(Step { from: start.frame, to: end.frame, deviation: angles.rounded(deviation) })
+  }
+
+  steps
 }
 
 // Returns how far the old reader strays from one turn. It's asked for the peak, and also for each

@@ -4,7 +4,11 @@ import ./samples { about_y, about_z, old_writers_file, shot_of, xyz }
 fn old_writers_swings(shot: Shot) -> List<Step> {
   keys =
     shot.poses.map(pose => Key { frame: pose.frame, angles: Angles.of(pose.orientation, :xyz) })
-  compare(OldMove.read(old_writers_file(shot, "xyz")), :xyz, keys, shot, 0.01).swings(0.1)
+  played = OldMove.read(old_writers_file(shot, "xyz"))
+  Playback {
+    worst_frame_error: play_frames(played, shot, 0.01),
+    steps: play_steps(played, :xyz, keys, shot),
+  }.swings(0.1)
 }
 
 fn pan() -> Shot {
@@ -75,6 +79,8 @@ test "a file that isn't the chosen move is refused" {
   (right, wrong) = each(
     ("order xyz", "order yxz"),
     ("181.000", "-179.000"),
+    ("3 0.000", "3 0.001"),
+    ("0.000 181.000", "0.001 181.000"),
     ("\n4 ", "\n5 "),
     ("4 0.000 0.000 183.000\n", ""),
   )
@@ -88,4 +94,16 @@ test "a frame that's outside the tolerance is refused" {
   text = pan_move().file_text()
   expect verify(text, pan_move(), other, 0.01) fails Mismatch.out_of_tolerance(4)
   expect verify(text, pan_move(), other, 0.012).worst_frame_error == 0.011
+}
+
+test "whichever frame is off, and about whichever axis, it's refused" {
+  frame = each(1..5)
+  nudge = each(xyz(0.011, 0.0, 0.0), xyz(0.0, -0.011, 0.0), xyz(0.0, 0.0, 0.011))
+  other = shot_of(pan().poses.map(pose => {
+    if pose.frame == frame { pose.orientation.times(nudge) } else { pose.orientation }
+  }))
+
+  expect verify(pan_move().file_text(), pan_move(), other, 0.01) fails Mismatch.out_of_tolerance(
+    frame
+  )
 }
