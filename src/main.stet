@@ -5,12 +5,46 @@ import cli
 import io
 import system
 import ./angles { Order }
+import ./move { Move, has_frames_of, never_jumps }
 import ./planner
 import ./playback { Limits, SwingLimit, Tolerance }
 import ./report
 import ./shot { Shot }
 
 claim never uses files except [io.is_same_file, io.read_text, io.save]
+
+// Only --out is ever saved, and only once it's known not to be the shot.
+claim before io.save(path, _, _) {
+  any cli.read<Options>(_, _, _, _, _) returned options {
+    identical(path, options.out.path())
+      and io.is_same_file(options.shot.path(), options.out.path()) returned false
+  }
+}
+
+// What's saved is a move that keeps every rule, for the shot and the options that were given.
+claim before io.save(_, contents, _) {
+  any cli.read<Options>(_, _, _, _, _) returned options {
+    any playback.verify(text, move, shot, tolerance) returned _ {
+      contents == text.bytes
+        and tolerance == options.tolerance
+        and was_read(shot, options)
+        and contents == move.file_text().bytes
+        and has_frames_of(move, shot)
+        and never_jumps(move)
+        and (options.orders.is_empty() or options.orders.has(move.order))
+        and playback.was_read_back(contents, move)
+        and playback.was_within_tolerance(contents, shot, options.tolerance)
+    }
+  }
+}
+
+// The shot was parsed from the whole of the file that the command line names.
+spec fn was_read(shot: Shot, options: Options) -> Bool {
+  any io.read_text(path, _) returned input {
+    identical(path, options.shot.path())
+      and any Shot.from_csv(text) returned parsed { text == input and identical(parsed, shot) }
+  }
+}
 
 // Writes a camera move file whose angles don't spin or flip between frames. SHOT is a CSV file with
 // the columns frame, qw, qx, qy and qz. Exits with 1 if the move that it wrote still swings.
@@ -34,15 +68,6 @@ type Failure { message: Text }
 
 // Returns true if the move that it wrote has no swings.
 fn run(options: Options) -> Bool {
-  // What's saved is the very text that the old reader has checked against the shot that was read.
-  claim before io.save(_, contents, _) {
-    any playback.verify(checked, _, against, tolerance) returned _ {
-      contents == checked.bytes
-        and tolerance == options.tolerance
-        and any Shot.from_csv(_) returned parsed { identical(parsed, against) }
-    }
-  }
-
   if io.is_same_file(options.shot.path(), options.out.path()) {
     fail Failure { message: "--out would overwrite the shot" }
   }

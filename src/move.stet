@@ -14,6 +14,17 @@ pub spec fn has_frames_of(move: Move, shot: Shot) -> Bool {
     and every at, key in move.keys { key.frame == shot.poses[at].frame }
 }
 
+// None of the file's columns jumps by more than half a turn from one line to the next.
+pub spec fn never_jumps(move: Move) -> Bool {
+  every at in 1..move.keys.size {
+    every axis in "xyz".bytes {
+      before = move.keys[at - 1].angles.about(axis, move.order)
+      after = move.keys[at].angles.about(axis, move.order)
+      -180_000 <= after.units - before.units <= 180_000
+    }
+  }
+}
+
 // Gives each of the shot's frames its chosen angles, with whole turns added where they would jump.
 pub fn Move.new(shot: Shot, order: Order, chosen: [Angles]) -> Move {
   proved require chosen.size == shot.poses.size
@@ -39,15 +50,6 @@ pub fn Move.file_text(self) -> Text {
   // The file names one order, and then has a line for each key, in turn, and nothing else.
   claim result.bytes
     == "camera-move 1\norder {@order.name}\n".bytes + @keys.flat_map(key => line_of(key, @order))
-
-  // No column jumps by more than half a turn from one line to the next.
-  claim every at in 1..@keys.size {
-    every axis in "xyz".bytes {
-      step =
-        @keys[at].angles.about(axis, @order).units - @keys[at - 1].angles.about(axis, @order).units
-      -180_000 <= step <= 180_000
-    }
-  }
 
   var text = "camera-move 1\norder {@order.name}\n"
   for key in @keys {

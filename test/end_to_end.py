@@ -146,6 +146,19 @@ class Command(unittest.TestCase):
             limit, tolerance = [0.1, 0][seed % 2], [0.002, None, 2][seed % 3]
             self.check_swings(beside_the_pole(200, seed, order), order, limit, tolerance)
 
+    def test_the_shot_is_not_overwritten_under_another_name(self):
+        shot, text = pathlib.Path("only.csv"), "frame,qw,qx,qy,qz\n1,1,0,0,0\n"
+        shot.write_text(text)
+        os.symlink("only.csv", "soft.csv")
+        os.link("only.csv", "hard.csv")
+        os.symlink(".", "here")
+        for other in ["soft.csv", "hard.csv", "here/only.csv", shot.resolve()]:
+            for given, out in [(shot, other), (other, shot)]:
+                command = [os.environ["PROGRAM"], given, "--out", out]
+                run = subprocess.run(command, capture_output=True, encoding="utf-8")
+                self.assertEqual(run.stderr, "movewriter: --out would overwrite the shot\n")
+                self.assertEqual((run.returncode, shot.read_text()), (2, text))
+
     def test_a_long_shot(self):
         self.write(tumble(LONG_SHOT_FRAMES, seed=1, speed=2))
 
