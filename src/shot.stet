@@ -49,10 +49,28 @@ data Row { frame: Frame, qw: F64, qx: F64, qy: F64, qz: F64 }
 Row is csv.Csv
 
 pub fn Shot.from_csv(text: Str) -> Shot {
+  // Each row is in the shot, with its own orientation, and nothing else is.
+  claim if succeeds {
+    any csv.decode<Row>(decoded, _, _) returned rows {
+      decoded == text
+        and any Shot.new(poses) returned made {
+          identical(made, result)
+            and poses.size == rows.size
+            and every at, row in rows { is_pose_of(poses[at], row) }
+        }
+    }
+  }
+
   rows = csv.decode<Row>(text, ',', csv.RecordOptions { trim_cells: true })
   Shot.new(rows.map(row => {
     pointing = orientation.from_parts(row.qw, row.qx, row.qy, row.qz)
       else fail ShotError.no_orientation(row.frame)
     Pose { frame: row.frame, orientation: pointing }
   }))
+}
+
+spec fn is_pose_of(pose: Pose, row: Row) -> Bool {
+  pose.frame == row.frame
+    and orientation.from_parts(row.qw, row.qx, row.qy, row.qz) is some(given)
+    and identical(pose.orientation, given)
 }
