@@ -64,10 +64,26 @@ Options is cli.Cli {
   swing as "--swing DEGREES"
 }
 
+// The report on the checked move was printed, with --swing as its limit. `has_swings` says whether
+// any step was over that.
+spec fn was_reported(options: Options, has_swings: Bool) -> Bool {
+  any playback.verify(_, move, _, _) returned played {
+    has_swings == played.steps.any(step => step.deviation > options.swing)
+      and any report.describe(described, measured, limits) returned text {
+        described == move
+          and measured == played
+          and limits.swing == options.swing
+          and Console.print(text) called
+      }
+  }
+}
+
 type Failure { message: Text }
 
 // Returns true if the move that it wrote has no swings.
 fn run(options: Options) -> Bool {
+  claim if succeeds { was_reported(options, not result) }
+
   if io.is_same_file(options.shot.path(), options.out.path()) {
     fail Failure { message: "--out would overwrite the shot" }
   }
@@ -84,11 +100,23 @@ fn run(options: Options) -> Bool {
   }
 
   io.save(options.out.path(), text)
-  for line in report.describe(planned, played, limits).lines() { Console.print(line) }
+  Console.print(report.describe(planned, played, limits))
   played.swings(limits.swing).is_empty()
 }
 
 fn main() -> u8 {
+  // There's only one measurement of one move, so all of the claims are about the same ones.
+  claim playback.verify.calls.size <= 1 and io.save.calls.size <= 1
+
+  // The code is 0 or 1 exactly when a move was saved, unless the run only asked for help.
+  claim result <= 2
+  claim cli.read<Options> failed _ or (result != 2) == (io.save returned _)
+
+  // Then the report is printed, and the code is 1 exactly when a step is over --swing.
+  claim if result == 1 or (result == 0 and cli.read<Options> never failed) {
+    any cli.read<Options>(_, _, _, _, _) returned options { was_reported(options, result == 1) }
+  }
+
   options = cli.read<Options>("movewriter") catch e { return cli.report(e) }
   is_smooth = run(options) catch e {
     return match e {
