@@ -1,7 +1,10 @@
 // These tests run the real main, and the real Python module, on a simulated machine.
 import server/scenarios {
-  CommandResult, check_all_or_nothing, check_concurrent, read_file, run_command,
+  CommandResult, check_all_or_nothing, check_concurrent, read_file, run_command, write_file,
 }
+import ./angles { Angles, Degrees }
+import ./old_module { OldMove }
+import ./samples { xyz }
 
 // A pan about z, from 179° to 181°, with its frames out of order.
 const pan = "frame,qw,qx,qy,qz\n2,-0.0087265,0,0,0.9999619\n1,0.0087265,0,0,0.9999619\n"
@@ -82,6 +85,80 @@ test "a refused run says why, and changes no file" with scenarios {
   with_tool(() => {
     expect run_command(command) == CommandResult { exit_code: 2, stderr: "movewriter: {message}\n" }
     expect read_file("out.move") == "earlier" and read_file("pan.csv") == pan
+  })
+}
+
+test "nothing is saved if the old reader misreads the text" with scenarios {
+  with_tool(() => {
+    OldMove.order.answer_next("zyx")
+    expect_not_written("the old reader doesn't read back the angles that were chosen")
+  })
+}
+
+test "nor if it points the camera elsewhere on a frame" with scenarios {
+  with_tool(() => {
+    OldMove.quaternions_at.answer_next([0.0087265, 0.0, 0.0, 0.9999619, 1.0, 0.0, 0.0, 0.0])
+    expect_not_written("the old reader shows frame 2 outside the tolerance")
+  })
+}
+
+fn expect_not_written(reason: Str) {
+  stderr = "movewriter: nothing was written, because {reason}\n"
+  expect run_command("pan.csv -o out.move") == CommandResult { exit_code: 2, stderr }
+  expect read_file("out.move") == "earlier"
+}
+
+// Each angle is a multiple of 15°, so that some frames are on a pole, or half a turn apart.
+data AnyRow { frame: i8, angles: [i8; 3] }
+
+// The claims would all hold of a command that refused everything.
+test "any valid shot is written and reported, with any options" (
+  first: AnyRow,
+  others: List<AnyRow>,
+  orders: List<Order>,
+  limits: Limits,
+) with scenarios {
+  rows = Map.of([first] + others, row => (Int(row.frame), row.angles))
+  var input = "frame,qw,qx,qy,qz\n"
+  for frame, [a, b, c] in rows {
+    [x, y, z, w] = xyz(F64(a) * 15.0, F64(b) * 15.0, F64(c) * 15.0).parts
+    input.add("{frame},{w},{x},{y},{z}\n")
+  }
+
+  var command = "any.csv -o out.move --tolerance {limits.tolerance} --swing {limits.swing}"
+  for order in orders { command.add(" --order {order.name}") }
+
+  with_tool(() => {
+    write_file("any.csv", input)
+    ran = run_command(command)
+    saved = OldMove.read(read_file("out.move") else panic("there was one before the run"))
+    expect saved.keys().map(key => key.frame) == rows.keys().sorted()
+    expect orders.is_empty() or orders.any(order => order.name == saved.order())
+
+    [title, on_frames, between, count, ..] = ran.stdout.lines() else panic("{ran.stderr}")
+    swings = ran.stdout.count("swing: ")
+    expect title == "{rows.size.with_noun("frame", "frames")}, axis order {saved.order()}"
+    expect on_frames.ends_with("(tolerance {limits.tolerance}°)")
+    expect between.ends_with("(swing limit {limits.swing}°)")
+    expect count == swings.with_noun("swing", "swings") and ran.exit_code == min(swings, 1)
+  })
+}
+
+test "without --order, each of the six orders is used where it alone suits the shot"
+    with scenarios {
+  order = each(Order.all)
+  var input = "frame,qw,qx,qy,qz\n"
+  for frame in 1..=2 {
+    // A turn about the middle axis alone is even in this order, and in no other.
+    stored = Angles { first: 30, middle: Degrees(frame * 40 - 20), last: 50 }
+    [x, y, z, w] = stored.blend(stored, 0.0, order).parts
+    input.add("{frame},{w},{x},{y},{z}\n")
+  }
+
+  with_tool(() => {
+    write_file("any.csv", input)
+    ran = run_command("any.csv -o out.move")
+    expect ran.exit_code == 0 and ran.stdout.starts_with("2 frames, axis order {order.name}\n")
   })
 }
 
