@@ -31,10 +31,10 @@ If only an order that suits the shot badly is permitted, some swings remain:
     $ tmp/main examples/turn.csv --out tmp/turn.move --order zyx
     5 frames, axis order zyx
     worst error on a frame: 0.000° (tolerance 0.010°)
-    worst error found between frames: 1.576° (swing limit 0.100°)
+    worst error found between frames: 1.579° (swing limit 0.100°)
     3 swings
     swing: frames 1002 to 1003, 0.949°
-    swing: frames 1003 to 1004, 1.576°
+    swing: frames 1003 to 1004, 1.579°
     swing: frames 1004 to 1005, 0.125°
 
 To mend a swing, permit more orders, or give the shot more frames there.

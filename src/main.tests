@@ -21,11 +21,14 @@ const graze = """
   2,0.689508605,0.08787901,0.713949837,-0.084444019
   """
 
+const turn: [u8] = embed "../examples/turn.csv"
+
 fn with_tool(scene: fn()) {
   files: [(Str, [u8])] = [
     ("pan.csv", pan),
     ("whip.csv", whip),
     ("graze.csv", graze),
+    ("turn.csv", turn),
     ("twice.csv", "{pan}2,1,0,0,0\n"),
     ("out.move", "earlier"),
   ]
@@ -55,6 +58,22 @@ test "a swing that remains is flagged, and the move is still written" with scena
     expect read_file("new.move")?.ends_with("3 90.000 0.000 90.000\n") == true
     expect run_command("whip.csv -o new.move --order xyz --swing 19.470").exit_code == 1
     expect run_command("whip.csv -o new.move --order xyz --swing 19.471").exit_code == 0
+  })
+}
+
+test "the README's example lists each swing, and the worst of them" with scenarios {
+  with_tool(() => {
+    stdout = """
+      5 frames, axis order zyx
+      worst error on a frame: 0.000° (tolerance 0.010°)
+      worst error found between frames: 1.579° (swing limit 0.100°)
+      3 swings
+      swing: frames 1002 to 1003, 0.949°
+      swing: frames 1003 to 1004, 1.579°
+      swing: frames 1004 to 1005, 0.125°
+
+      """
+    expect run_command("turn.csv -o out.move --order zyx") == CommandResult { exit_code: 1, stdout }
   })
 }
 

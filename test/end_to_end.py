@@ -117,11 +117,14 @@ class Command(unittest.TestCase):
         options = ["--order", order, "--swing", str(limit)]
         move, swings = self.write(poses, *options, tolerance=tolerance)
         self.assertEqual(move.order, order)
-        for start, end in zip(move.frames, move.frames[1:]):
+        self.check_steps(zip(move.frames, move.frames[1:]), poses, move, swings, limit)
+
+    def check_steps(self, steps, poses, move, swings, limit=0.1):
+        for start, end in steps:
             worst = highest(
                 lambda share: degrees_off(
                     move.angles_at(start + (end - start) * share),
-                    order,
+                    move.order,
                     slerp(poses[start], poses[end], share),
                 )
             )
@@ -160,7 +163,18 @@ class Command(unittest.TestCase):
                 self.assertEqual((run.returncode, shot.read_text()), (2, text))
 
     def test_a_long_shot(self):
-        self.write(tumble(LONG_SHOT_FRAMES, seed=1, speed=2))
+        poses = tumble(LONG_SHOT_FRAMES, seed=1, speed=2)
+        move, swings = self.write(poses)
+
+        # There are too many steps to judge them all, so this takes the ones near the pole.
+        middle = "xyz".index(move.order[1])
+        steps = [
+            (start, end)
+            for start, end, angles in zip(move.frames, move.frames[1:], move.angles)
+            if abs(angles[middle] % 180 - 90) < 4
+        ]
+        self.assertTrue(any(start in swings for start, _ in steps[len(steps) // 2 :]))
+        self.check_steps(steps, poses, move, swings)
 
     def test_a_long_spin_at_gimbal_lock(self):
         noise = random.Random(2).uniform
