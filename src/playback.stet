@@ -1,7 +1,7 @@
 // Plays a move file through the old reader, and compares what it shows with the shot.
 import ./angles { Degrees, Order }
 import ./motion { Motion, Turn, sample_count, share_at }
-import ./move { Key, Move }
+import ./move { Key, Move, has_frames_of }
 import ./old_module { OldKey, OldMove }
 import ./orientation { degrees_between }
 import ./peak
@@ -94,9 +94,15 @@ pub spec fn was_within_tolerance(text: [u8], shot: Shot, tolerance: Tolerance) -
 
 // Fails unless the old reader finds exactly `move` in `text`, and every frame is within tolerance.
 pub fn verify(text: Str, move: Move, shot: Shot, tolerance: Tolerance) -> Playback {
+  proved require has_frames_of(move, shot)
   claim if succeeds { was_read_back(text.bytes, move) }
   claim if succeeds { was_within_tolerance(text.bytes, shot, tolerance) }
   claim if succeeds { covers(result.steps, shot.poses) }
+  claim if succeeds {
+    any OldMove.read(given) returned played {
+      given == text and every step in result.steps { was_played(played, step) }
+    }
+  }
 
   played = OldMove.read(text)
   if played.order() != move.order.name or played.keys() != keys_as_floats(move) {
@@ -133,10 +139,15 @@ fn play_frames(played: OldMove, shot: Shot, tolerance: Tolerance) -> Degrees {
 
 // `order` and `keys` are what the file holds, and only guide the search for each step's peak.
 fn play_steps(played: OldMove, order: Order, keys: [Key], shot: Shot) -> List<Step> {
+  proved require keys.size == shot.poses.size
+  proved require every at, key in keys { key.frame == shot.poses[at].frame }
   claim covers(result, shot.poses)
+  claim every step in result { was_played(played, step) }
 
   var steps = List<Step>()
   for at in 1..shot.poses.size {
+    invariant every step in steps { was_played(played, step) }
+
     (start, end) = (shot.poses[at - 1], shot.poses[at])
     intended = Motion.between(start.orientation, end.orientation)
     deviation =
@@ -145,6 +156,16 @@ fn play_steps(played: OldMove, order: Order, keys: [Key], shot: Shot) -> List<St
   }
 
   steps
+}
+
+// The step's deviation is what playing its two frames gave.
+spec fn was_played(played: OldMove, step: Step) -> Bool {
+  any play_step(asked, _, start, end, _) returned gap {
+    identical(asked, played)
+      and start.frame == step.from
+      and end.frame == step.to
+      and step.deviation == angles.rounded(gap)
+  }
 }
 
 // Returns how far the old reader strays from one turn. It's asked for the peak, and also for each
