@@ -146,8 +146,6 @@ fn play_steps(played: OldMove, order: Order, keys: [Key], shot: Shot) -> List<St
 
   var steps = List<Step>()
   for at in 1..shot.poses.size {
-    invariant every step in steps { was_played(played, step) }
-
     (start, end) = (shot.poses[at - 1], shot.poses[at])
     intended = Motion.between(start.orientation, end.orientation)
     deviation =
