@@ -31,6 +31,8 @@
   step, so of two nearly equal moves it may pick the one whose peak is a little higher.
 - A step's deviation is rounded to 0.001° before it's compared with the swing limit. So one that's
   less than 0.001° over the limit may go unflagged.
+- If the report can't be printed, the move stays written and standard error says so. The exit code
+  is then 1 if the move swings, and otherwise 101.
 - A frame within the tolerance of gimbal lock (less 0.002° for rounding) may be moved onto it.
 - The first frame has the usual angles, with the middle turn within 90° and the others within 180°,
   unless it's at gimbal lock.

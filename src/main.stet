@@ -101,6 +101,12 @@ fn run(options: Options) -> Bool {
 
   io.save(options.out.path(), text)
   Console.print(report.describe(planned, played, limits))
+
+  // The runtime only mentions lost output if the exit code is 0, so a list of swings could vanish.
+  if Stdout.flush() is :failed(reason) and reason is not :busy {
+    Log.line("movewriter: the move was written, but its report was lost")
+  }
+
   played.swings(limits.swing).is_empty()
 }
 

@@ -162,6 +162,15 @@ class Command(unittest.TestCase):
                 self.assertEqual(run.stderr, "movewriter: --out would overwrite the shot\n")
                 self.assertEqual((run.returncode, shot.read_text()), (2, text))
 
+    @unittest.skipUnless(os.path.exists("/dev/full"), "needs a file that's always full")
+    def test_a_list_of_swings_is_not_lost_in_silence(self):
+        pathlib.Path("whip.csv").write_text("frame,qw,qx,qy,qz\n1,1,0,0,0\n2,1,1,1,1\n")
+        command = [os.environ["PROGRAM"], "whip.csv", "--out", "whip.move", "--order", "xyz"]
+        with open("/dev/full", "w") as full:
+            run = subprocess.run(command, stdout=full, stderr=subprocess.PIPE, encoding="utf-8")
+        self.assertEqual(run.stderr, "movewriter: the move was written, but its report was lost\n")
+        self.assertEqual(run.returncode, 1)
+
     def test_a_long_shot(self):
         poses = tumble(LONG_SHOT_FRAMES, seed=1, speed=2)
         move, swings = self.write(poses)
