@@ -61,21 +61,36 @@ An hour of film takes about 10 seconds, or up to 30 if the camera whips through 
 on every frame. A million frames take 100 seconds and 300 MB.
 
 ## How sure it is
-**Proved**
-- The planned move has each of the shot's frame numbers exactly once, and no others.
+**Proved, of any file that the command saves**
+- It has the frame number of each row of the shot exactly once, and no others.
 - None of its angles jumps by more than half a turn between neighboring frames.
-- It has one axis order, which is among those that the planner was permitted.
-- Every two neighboring frames get a measurement, and each measurement that's over the limit is
-  listed as a swing. Making the measurement, and printing the list, are only tested.
-- The text that's saved has first passed the check below.
+- It names one axis order, which is among those that `--order` gave, if it gave any.
+- It passed both of the checks below, against that shot and `--tolerance`. Neither can be skipped.
+- It's saved to `--out`, and only after the system has said that this isn't the shot. No other file
+  is written.
+
+**Proved, of the report and the exit code**
+- Every two neighboring frames get a measurement. The report lists each one that's over `--swing`,
+  and no other. What the measurement comes to is only tested.
+- The command returns 1 if the save succeeded and a swing is listed, 0 if it succeeded and none is,
+  and otherwise 2. That leaves out `--help`, a crash and output that can't be written.
+
+These proofs start from the rows and options that Stet's libraries have parsed, and end at the text
+that's handed over to be saved or printed. They don't say that a valid shot is accepted.
 
 **Checked on every run, before anything is saved**
 - The old reader finds exactly the planned order, frames and angles in the file's text.
 - On every frame, it points the camera within the tolerance of the original.
 
 **Only tested**
-- Reading the CSV and the options, all the trigonometry (which that check uses too), and the Python.
-- That the chosen angles are smooth. The search finds the best way through the angles that it tries,
-  but at gimbal lock it tries only a few of the endless choices.
-- That a crash, a full disk or a second run leaves a whole move file, and that the shot isn't
-  overwritten.
+- That a valid shot is written, with any options.
+- That a measurement is within 0.001° of the worst that the old reader strays. The search rests on
+  a bound that's argued in src/peak.stet, and not proved. Separate Python checks the built command
+  on tumbles, on steps of any size and beside gimbal lock.
+- Parsing the CSV and the options, all the trigonometry (which the tolerance check uses too), the
+  Python, and the report's first four lines.
+- That the chosen angles are smooth. The planner finds the best way through the angles that it tries,
+  but it judges them at each eighth of a step, and at gimbal lock it tries only a few of the endless
+  choices.
+- That a crash, a full disk or a second run leaves a whole move file, and that a link to the shot
+  is recognized as the shot.
