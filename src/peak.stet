@@ -44,7 +44,9 @@ fn sample_at(share: F64, start: Angles, end: Angles, order: Order, intended: Tur
 // it passes through 180°.
 fn ceiling(left: Sample, right: Sample, sweep: F64) -> F64 {
   covered = sweep * (right.share - left.share)
-  could_reach_half_turn = (left.gap + right.gap + covered) / 2.0 >= 180.0
+
+  // The gap changes by at most `covered`. A plain spin meets that exactly, so allow for rounding.
+  could_reach_half_turn = (left.gap + right.gap + covered) / 2.0 >= 180.0 - precision
   if could_reach_half_turn { return 180.0 }
 
   off_chord = min(covered.to_radians().powi(2) / 32.0, 1.0)

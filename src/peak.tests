@@ -65,3 +65,13 @@ test "no gap in a span is above its ceiling" (step: AnyStep, from: u8, halvings:
     expect samples.all(sample => sample.gap <= highest + 1e-9)
   }
 }
+
+test "a gap that grows and shrinks at the full rate is seen to reach 180°, despite rounding" {
+  start = Angles { first: -0.197, middle: -0.001, last: -0.001 }
+  end = Angles { ..start, middle: -179.999 }
+  [_, opposite] = turns_between(start, end, :xyz) else panic("that's about half a turn")
+  offset = 0.5 * 88.0 / 255.0
+  left = sample_at(offset, start, end, :xyz, opposite)
+  right = sample_at(offset + 0.5, start, end, :xyz, opposite)
+  expect ceiling(left, right, F64(start.distance_to(end)) + opposite.degrees()) == 180.0
+}
