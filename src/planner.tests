@@ -96,6 +96,12 @@ test "a shot that starts or ends on the pole takes its angles from the other fra
   expect columns(tilt, :xyz) == middles.map(angle => [35, angles.rounded(angle), -60])
 }
 
+test "a camera that pans as it tilts onto the pole, or off it, doesn't swing" {
+  onto: List<Orientation> = [xyz(0.0, 80.0, 0.0), xyz(0.0, 90.0, 20.0)]
+  shot = shot_of(each(onto, onto.reversed()))
+  expect play(shot, Order.all).swings(0.1) == []
+}
+
 test "a rest on the pole is used to line up with the way out" {
   rest = List.filled(4, xyz(10.0, 90.0, 10.0))
   shot = shot_of([xyz(10.0, 80.0, 10.0)] + rest + [xyz(70.0, 80.0, 70.0)])
