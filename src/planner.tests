@@ -129,6 +129,11 @@ test "a wider tolerance lets a near miss go through the pole" {
   expect loose.swings(0.1).is_empty() and loose.worst_frame_error == 0.05
 }
 
+test "a wider tolerance doesn't spoil a smooth way through the pole" {
+  shot = shot_of([xyz(67.0, 88.0, -21.0), xyz(81.0, 90.0, -36.0), xyz(96.0, 90.3, -42.0)])
+  expect play(shot, [:xyz], Limits { tolerance: each(0.01, 0.5, 5) }).swings(0.1) == []
+}
+
 // Multiples of 45° often land on a pole, or half a turn apart. The nudges are around the tolerance.
 data RoughPose { eighths: [i8; 3], nudges: [i8; 3] }
 
