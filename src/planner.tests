@@ -134,6 +134,62 @@ test "a wider tolerance doesn't spoil a smooth way through the pole" {
   expect play(shot, [:xyz], Limits { tolerance: each(0.01, 0.5, 5) }).swings(0.1) == []
 }
 
+type Tilt = Int where -15 <= it <= 15
+type Pan = Int where -30 <= it <= 30
+
+// How far a frame's middle angle is from the pole, and how far its other two are from 40° and -70°.
+data BesidePole { first: Pan, tilt: Tilt, last: Pan }
+
+fn BesidePole.angles(self, is_upper: Bool) -> Angles {
+  Angles {
+    first: Degrees(40 + @first),
+    middle: Degrees(@tilt + (if is_upper { 90 } else { -90 })),
+    last: Degrees(@last - 70),
+  }
+}
+
+fn shot_through(stored: [Angles], order: Order) -> Shot {
+  shot_of(stored.map(key => key.blend(key, 0.0, order)))
+}
+
+// Returns how far a move with these angles strays at its worst.
+fn worst_deviation(shot: Shot, stored: [Angles], order: Order) -> Degrees {
+  var worst: Degrees = 0
+  for at in 1..stored.size {
+    intended = Motion.between(shot.poses[at - 1].orientation, shot.poses[at].orientation)
+    end = stored[at].unwrapped(stored[at - 1])
+    seen = List.filled_by(9, eighth => stored[at - 1].blend(end, F64(eighth) / 8.0, order))
+    worst = max(worst, angles.rounded(intended.deviation(seen)))
+  }
+
+  worst
+}
+
+// The planner's candidates play no part in the limit, which comes from trying each whole degree.
+test "a frame on the pole doesn't swing if some first angle is well within the limit" (
+  poses: [BesidePole; 3],
+  order: Order,
+  is_upper: Bool,
+  reach: Tilt,
+) {
+  var stored = poses.map(pose => pose.angles(is_upper))
+  at = each(0..3)
+  stored[at] = BesidePole { ..poses[at], tilt: 0 }.angles(is_upper)
+  shot = shot_through(stored, order)
+
+  var least: Degrees = 180
+  for first in -180..180 {
+    stored[at] = stored[at].on_pole(Degrees(first), order)
+    least = min(least, worst_deviation(shot, stored, order))
+  }
+
+  // A wide tolerance lets the neighbors onto the pole too, which mustn't make things worse.
+  swing = least + Degrees.units(least.units / 4) + 0.005
+  for tolerance in [playback.default_tolerance, Degrees(reach.abs()) + 0.002] {
+    expect play(shot, [order], Limits { tolerance, swing }).swings(swing) == []
+  }
+}
+
 // Multiples of 45° often land on a pole, or half a turn apart. The nudges are around the tolerance.
 data RoughPose { eighths: [i8; 3], nudges: [i8; 3] }
 
