@@ -77,6 +77,14 @@ pub fn Angles.on_pole(self, first: Degrees, order: Order) -> Angles {
   }
 }
 
+// Returns the first angle that these ones should have on their pole, for the straightest way to or
+// from `neighbor`. An even turn shares its roll equally between the first and last angles.
+pub fn Angles.first_facing(self, neighbor: Angles, order: Order) -> Degrees {
+  roll = unwrap(@on_pole(neighbor.first, order).last, neighbor.last) - neighbor.last
+  half = Degrees.units(roll.units / 2)
+  if (@middle > 0) == order.is_cyclic { neighbor.first - half } else { neighbor.first + half }
+}
+
 // Returns how far `on_pole` turns the camera.
 pub fn Angles.distance_to_pole(self) -> Degrees { quarter_turn - @middle.abs() }
 

@@ -10,7 +10,7 @@ pub fn for_each_frame(shot: Shot, order: Order, tolerance: Tolerance) -> List<Li
   var choices: List<List<Angles>> = usual.map(angles => [angles])
   for run in locked_runs(usual, tolerance) {
     for at in run.start..run.end {
-      for first in first_angles_to_try(usual, run, at) {
+      for first in first_angles_to_try(usual, run, at, order) {
         choices[at].push_unique(usual[at].on_pole(first, order))
       }
     }
@@ -40,21 +40,42 @@ fn locked_runs(usual: [Angles], tolerance: Tolerance) -> List<LockedRun> {
   runs
 }
 
-// On a pole, any first angle would do for the frame itself. A neighbor's gives a straight way on or
-// off the pole, and the ramp spreads the change between those two over the run.
-fn first_angles_to_try(usual: [Angles], run: LockedRun, at: Size) -> List<Degrees> {
-  var firsts: List<Degrees> = [ramp(usual, run, at)]
-  if usual.get(at - 1) is some(previous) { firsts.push(previous.first) }
-  if usual.get(at + 1) is some(next) { firsts.push(next.first) }
+// On a pole, any first angle would do for the frame itself. The ramp spreads the change between the
+// way on and the way off over the run. But any neighbor may stay off the pole, even one in the run,
+// so there's also the straightest way to each, and the compromise at which both stray equally.
+fn first_angles_to_try(usual: [Angles], run: LockedRun, at: Size, order: Order) -> List<Degrees> {
+  ways = [at - 1, at + 1].filter_map(beside => way_to(usual, at, beside, order))
+  var firsts: List<Degrees> = [ramp(usual, run, at, order)]
+  for way in ways { firsts.push(way.first) }
+  if ways is [on, off] {
+    firsts.push(part_way(on.first, off.first, off.tilt.units, (on.tilt + off.tilt).units))
+  }
+
   firsts
 }
 
-fn ramp(usual: [Angles], run: LockedRun, at: Size) -> Degrees {
-  before = usual.get(run.start - 1)?.first
-  after = usual.get(run.end)?.first
-  (some(from), some(to)) = (before, after) else return before else after else 0
+// The straightest way from a pole to a neighbor starts from `first`. Any other strays in proportion
+// to `tilt`, which is how far the neighbor is from that pole.
+data Way { first: Degrees, tilt: Degrees }
 
-  // A flip adds half a turn to the first angle, so the ramp never has to cover more than a quarter.
+// Returns none if the shot has no frame `beside`, or it's on the same pole, where all ways are
+// straight.
+fn way_to(usual: [Angles], at: Size, beside: Int, order: Order) -> Way? {
+  neighbor = try usual.get(beside)
+  tilt = (usual[at].on_pole(0, order).middle - neighbor.middle).abs()
+  if tilt == 0 { return none }
+  Way { first: usual[at].first_facing(neighbor, order), tilt }
+}
+
+fn ramp(usual: [Angles], run: LockedRun, at: Size, order: Order) -> Degrees {
+  on = way_to(usual, run.start, run.start - 1, order)?.first
+  off = way_to(usual, run.end - 1, run.end, order)?.first
+  (some(from), some(to)) = (on, off) else return on else off else 0
+  part_way(from, to, at - run.start, max(run.end - run.start - 1, 1))
+}
+
+// A flip adds half a turn to the first angle, so the whole way is never more than a quarter.
+fn part_way(from: Degrees, to: Degrees, part: Int, whole: Int) -> Degrees {
   rise = (to - from + quarter_turn).units.floor_mod(half_turn.units) - quarter_turn.units
-  from + Degrees.units(rise * (at - run.start + 1) / (run.end - run.start + 1))
+  from + Degrees.units(rise * part / whole)
 }
