@@ -36,6 +36,13 @@ test "a near miss of the pole is mended by another order, if one is permitted" {
   expect play(near_miss, Order.all).swings(0).is_empty()
 }
 
+test "a slow pan past the pole gets an order whose angles don't spin" {
+  pan = shot_of(List.filled_by(40, at => about_y(85.0 + F64(at) / 4.0).times(about_z(1.0))))
+  planned = plan(pan, Order.all, Limits {})
+  expect planned.keys.map(key => key.angles.columns(planned.order))
+    == List.filled_by(40, at => [0, 85 + Degrees.units(at * 250), 1])
+}
+
 test "of equally good orders, the first is used" {
   tilt = shot_of(List.filled_by(each(1, 30), at => about_x(F64(at) * 7.0)))
   first = each(Order.all)
