@@ -224,6 +224,24 @@ test "any shot keeps its frames and orientations, and never jumps" (
   }
 }
 
+// Wherever the camera points, some order is far from gimbal lock.
+test "a camera that barely turns gets angles that barely move" (
+  start: RoughPose,
+  turns: [[i8; 3]; 5],
+) {
+  var orientations: List<Orientation> = [start.orientation()]
+  for at, [x, y, z] in turns {
+    turn = xyz(F64(x) * 0.002, F64(y) * 0.002, F64(z) * 0.002)  // That's under half a degree.
+    orientations.push(orientations[at].times(turn))
+  }
+
+  keys = plan(shot_of(orientations), Order.all, Limits {}).keys
+  for at in 1..keys.size {
+    (a, b) = (keys[at - 1].angles, keys[at].angles)
+    expect [b.first - a.first, b.middle - a.middle, b.last - a.last].all(step => step.abs() < 1.5)
+  }
+}
+
 fn with_usual_angles(shot: Shot, order: Order) -> Move {
   Move.new(shot, order, shot.poses.map(pose => Angles.of(pose.orientation, order)))
 }
