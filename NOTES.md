@@ -27,8 +27,10 @@
 - If two neighbors are half a turn apart, either way round counts as the intended motion.
 - Of the moves that it tries, the command picks the one that strays least beyond the swing limit, added
   up over the shot, and then the one that strays least in all, in whole hundredths of a degree for
-  each step. If orders tie, the first that's listed wins. That choice only looks at each eighth of a
-  step, so of two nearly equal moves it may pick the one whose peak is a little higher.
+  each step. Then it picks the one whose angles spin least: for each step, that's the whole degrees
+  by which its fastest angle outruns the camera. If orders still tie, the first that's listed wins.
+  That choice only looks at each eighth of a step, so of two nearly equal moves it may pick the one
+  whose peak is a little higher.
 - A step's deviation is rounded to 0.001° before it's compared with the swing limit. So one that's
   less than 0.001° over the limit may go unflagged.
 - If the report can't be printed, the move stays written and standard error says so. The exit code

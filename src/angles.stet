@@ -93,6 +93,11 @@ pub fn Angles.distance_to(self, end: Angles) -> Degrees {
   (end.first - @first).abs() + (end.middle - @middle).abs() + (end.last - @last).abs()
 }
 
+// Returns the farthest that any one angle has to go to reach `end`.
+pub fn Angles.longest_step_to(self, end: Angles) -> Degrees {
+  max((end.first - @first).abs(), max((end.middle - @middle).abs(), (end.last - @last).abs()))
+}
+
 // Returns the orientation at `share` of the way along a straight line from these angles to `end`.
 pub fn Angles.blend(self, end: Angles, share: F64, order: Order) -> Orientation {
   Quat.from_euler(

@@ -41,6 +41,9 @@ pub fn Motion.between(start: Orientation, end: Orientation) -> Motion {
   Motion { turns }
 }
 
+// Returns how far the camera turns.
+pub fn Motion.degrees(self) -> F64 { @turns[0].degrees() }
+
 // Returns the deviation from this motion, given a way to measure it from one turn.
 pub fn Motion.deviation_by(self, measure: fn(Turn) -> F64) -> F64 {
   var least = measure(@turns[0])

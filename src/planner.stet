@@ -9,10 +9,17 @@ import ./shot { Shot }
 // Deviations count in steps of this size, so that rounding noise seldom decides between two moves.
 const deviation_grain: Degrees = 0.01
 
+// In any order an angle can run a little ahead of the camera, which is no reason to change orders.
+const spin_grain: Degrees = 1
+
 // How bad a stretch of a move is. Each field only breaks ties in the ones above it.
 data Cost {
   excess: Degrees = 0,  // the deviation beyond the swing limit, which is 0 if nothing is flagged
   deviation: Int = 0,   // all the deviation, in grains
+
+  // The whole degrees by which an angle outruns the camera. Beside a pole, two angles can spin
+  // against each other while the camera hardly strays.
+  spin: Int = 0,
 
   // The squares of the first angle's steps. That angle is free on a pole, where this keeps it
   // still, or spreads its change evenly.
@@ -25,21 +32,24 @@ fn Cost.plus(self, other: Cost) -> Cost {
   Cost {
     excess: @excess + other.excess,
     deviation: @deviation + other.deviation,
+    spin: @spin + other.spin,
     twist: @twist + other.twist,
   }
 }
 
 // Orders are compared without the twist, since each has a different first axis.
 fn Cost.is_visibly_less(self, other: Cost) -> Bool {
-  (@excess, @deviation) < (other.excess, other.deviation)
+  (@excess, @deviation, @spin) < (other.excess, other.deviation, other.spin)
 }
 
 fn step_cost(start: Angles, end: Angles, intended: Motion, order: Order, limits: Limits) -> Cost {
   seen = List.filled_by(sample_count, sample => start.blend(end, share_at(sample), order))
   deviation = angles.rounded(intended.deviation(seen))
+  outrun = start.longest_step_to(end) - angles.rounded(intended.degrees())
   Cost {
     excess: max(deviation - limits.swing, 0),
     deviation: deviation.units / deviation_grain.units,
+    spin: max(outrun, 0).units / spin_grain.units,
     twist: (end.first - start.first).units.pow(2),
   }
 }
