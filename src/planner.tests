@@ -197,6 +197,18 @@ test "a frame on the pole doesn't swing if some first angle is well within the l
   }
 }
 
+test "a move that only swings between two eighths loses to one that doesn't swing" {
+  stored: [Angles] = [
+    Angles { first: 15, middle: -81, last: -99 },
+    Angles { first: 50, middle: -90, last: -73 },
+    Angles { first: 47, middle: -84, last: -60 },
+  ]
+
+  // One way through the pole strays by 0.221° at the eighths, and by 0.223° at its peak.
+  swing: Degrees = each(0.220, 0.221, 0.222, 0.223)
+  expect play(shot_through(stored, :zxy), [:zxy], Limits { swing }).swings(swing) == []
+}
+
 // Multiples of 45° often land on a pole, or half a turn apart. The nudges are around the tolerance.
 data RoughPose { eighths: [i8; 3], nudges: [i8; 3] }
 
