@@ -254,6 +254,25 @@ test "a camera that barely turns gets angles that barely move" (
   }
 }
 
+test "the planner counts a step as a swing exactly when the report would" (
+  start: RoughPose,
+  stride: (i8, i8, i8),
+  order: Order,
+) {
+  from = Angles.of(start.orientation(), order)
+  (a, b, c) = (Degrees(Int(stride.0)), Degrees(Int(stride.1)), Degrees(Int(stride.2)))
+  to = Angles { first: from.first + a, middle: from.middle + b, last: from.last + c }
+  shot = shot_through([from, to], order)
+  stepped = Move.new(shot, order, [from, to])
+  reported = playback.verify(stepped.file_text(), stepped, shot, 0.01).steps[0].deviation
+
+  intended = Motion.between(shot.poses[0].orientation, shot.poses[1].orientation)
+  for swing in [reported - 0.001, reported].filter_map(limit => playback.SwingLimit.of(limit)) {
+    cost = step_cost(from, to, intended, order, Limits { swing })
+    expect (cost.excess > 0) == (reported > swing)
+  }
+}
+
 fn with_usual_angles(shot: Shot, order: Order) -> Move {
   Move.new(shot, order, shot.poses.map(pose => Angles.of(pose.orientation, order)))
 }
