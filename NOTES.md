@@ -29,8 +29,8 @@
   up over the shot, and then the one that strays least in all, in whole hundredths of a degree for
   each step. Then it picks the one whose angles spin least: for each step, that's the whole degrees
   by which its fastest angle outruns the camera. If orders still tie, the first that's listed wins.
-  That choice only looks at each eighth of a step, so of two nearly equal moves it may pick the one
-  whose peak is a little higher.
+  A step is judged at its peak where that decides whether it's a swing, and otherwise at each eighth.
+  So of two nearly equal moves that both swing, or both don't, it may pick the higher peak.
 - A step's deviation is rounded to 0.001° before it's compared with the swing limit. So one that's
   less than 0.001° over the limit may go unflagged.
 - If the report can't be printed, the move stays written and standard error says so. The exit code

@@ -8,11 +8,11 @@ import ./orientation { degrees_between }
 const precision = 0.0004
 
 // The blend is `gap` degrees from the turn at `share` of the way through the step.
-data Sample { share: F64, gap: F64 }
+pub data Sample { share: F64, gap: F64 }
 
-// Returns the share of the way at which the peak lies. Each span of the step is halved until it
-// can't hide anything worse than what's been seen.
-pub fn find(start: Angles, end: Angles, order: Order, intended: Turn) -> F64 {
+// Returns the sample at the peak. Each span of the step is halved until it can't hide anything
+// worse than what's been seen.
+pub fn find(start: Angles, end: Angles, order: Order, intended: Turn) -> Sample {
   sweep = F64(start.distance_to(end)) + intended.degrees()
   first = sample_at(0.0, start, end, order, intended)
   last = sample_at(1.0, start, end, order, intended)
@@ -28,7 +28,7 @@ pub fn find(start: Angles, end: Angles, order: Order, intended: Turn) -> F64 {
     spans.push_back((middle, right))
   }
 
-  worst.share
+  worst
 }
 
 fn sample_at(share: F64, start: Angles, end: Angles, order: Order, intended: Turn) -> Sample {

@@ -18,7 +18,8 @@ fn turns_between(start: Angles, end: Angles, order: Order) -> List<Turn> {
 
 fn expect_peak_is_found(start: Angles, end: Angles, order: Order) {
   for turn in turns_between(start, end, order) {
-    found = sample_at(find(start, end, order, turn), start, end, order, turn)
+    found = sample_at(find(start, end, order, turn).share, start, end, order, turn)
+    expect found.gap == find(start, end, order, turn).gap
     expect 0.0 <= found.share <= 1.0
 
     // 499 is prime, so the search never looks at these shares itself.
@@ -49,7 +50,7 @@ test "a spin's peak is 180°, even when no sample would land on it" {
   start = Angles { first: 0, middle: 0, last: 170 }
   end = Angles { first: 20, middle: 50, last: -175 }
   [turn] = turns_between(start, end, :xyz) else panic("that's less than half a turn")
-  expect sample_at(find(start, end, :xyz, turn), start, end, :xyz, turn).gap >= 179.9996
+  expect sample_at(find(start, end, :xyz, turn).share, start, end, :xyz, turn).gap >= 179.9996
 }
 
 test "no gap in a span is above its ceiling" (step: AnyStep, from: u8, halvings: u8) {

@@ -3,7 +3,8 @@ import ./angles { Angles, Degrees, Order }
 import ./candidates
 import ./motion { Motion, sample_count, share_at }
 import ./move { Move, has_frames_of }
-import ./playback { Limits }
+import ./peak
+import ./playback { Limits, SwingLimit }
 import ./shot { Shot }
 
 // Deviations count in steps of this size, so that rounding noise seldom decides between two moves.
@@ -11,6 +12,10 @@ const deviation_grain: Degrees = 0.01
 
 // In any order an angle can run a little ahead of the camera, which is no reason to change orders.
 const spin_grain: Degrees = 1
+
+// A peak is taken to be at most this many times the worst of the eighths. A smooth one is about 3%
+// higher at most, and a full spin's 15%.
+const peak_headroom = 1.2
 
 // How bad a stretch of a move is. Each field only breaks ties in the ones above it.
 data Cost {
@@ -42,9 +47,26 @@ fn Cost.is_visibly_less(self, other: Cost) -> Bool {
   (@excess, @deviation, @spin) < (other.excess, other.deviation, other.spin)
 }
 
-fn step_cost(start: Angles, end: Angles, intended: Motion, order: Order, limits: Limits) -> Cost {
+// Searching for a step's peak is slow, so that's only done where it could make the step a swing.
+fn deviation_of(
+  start: Angles,
+  end: Angles,
+  intended: Motion,
+  order: Order,
+  limit: SwingLimit,
+) -> Degrees {
   seen = List.filled_by(sample_count, sample => start.blend(end, share_at(sample), order))
-  deviation = angles.rounded(intended.deviation(seen))
+  var deviation = intended.deviation(seen)
+  if angles.rounded(deviation) <= limit < angles.rounded(deviation * peak_headroom) {
+    at_peak = intended.deviation_by(turn => peak.find(start, end, order, turn).gap)
+    deviation = max(deviation, at_peak)
+  }
+
+  angles.rounded(deviation)
+}
+
+fn step_cost(start: Angles, end: Angles, intended: Motion, order: Order, limits: Limits) -> Cost {
+  deviation = deviation_of(start, end, intended, order, limits.swing)
   outrun = start.longest_step_to(end) - angles.rounded(intended.degrees())
   Cost {
     excess: max(deviation - limits.swing, 0),

@@ -170,7 +170,7 @@ spec fn was_played(played: OldMove, step: Step) -> Bool {
 // eighth, which would show it if the reader didn't blend as the search expects.
 fn play_step(played: OldMove, order: Order, start: Key, end: Key, intended: Turn) -> F64 {
   var shares = List.filled_by(sample_count, share_at)
-  shares.push(peak.find(start.angles, end.angles, order, intended))
+  shares.push(peak.find(start.angles, end.angles, order, intended).share)
 
   (from, length) = (F64(start.frame), F64(end.frame - start.frame))
   times = shares.map(share => from + length * share)
