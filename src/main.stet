@@ -114,12 +114,12 @@ fn main() -> u8 {
   // There's only one measurement of one move, so all of the claims are about the same ones.
   claim playback.verify.calls.size <= 1 and io.save.calls.size <= 1
 
-  // The code is 0 or 1 exactly when a move was saved, unless the run only asked for help.
+  // The code is 0 or 1 exactly when a move was saved. With --help, main doesn't return.
   claim result <= 2
-  claim cli.read<Options> failed _ or (result != 2) == (io.save returned _)
+  claim (result != 2) == (io.save returned _)
 
   // Then the report is printed, and the code is 1 exactly when a step is over --swing.
-  claim if result == 1 or (result == 0 and cli.read<Options> never failed) {
+  claim if result != 2 {
     any cli.read<Options>(_, _, _, _, _) returned options { was_reported(options, result == 1) }
   }
 
