@@ -9,6 +9,13 @@
   limit. That's about five pixels of a 2K picture through a 40° lens.
 - **Which axis orders are "permitted"?** The six that use each axis once, unless `--order` names fewer.
 - **Should a move that still swings be written?** It is, and the exit code is 1.
+- **Should a shot that may have been cut short be refused?** It isn't, if its last row still has all
+  of its cells. examples/turn.csv without its last seven bytes is written with its last frame 5° off,
+  and no warning. Requiring a final newline would catch that, but would refuse some good files.
+- **Which way does a camera go that turns exactly half a turn on each frame?** Each step is chosen
+  alone, so it may go back and forth, as in 0, 180, 0, -180, and that isn't flagged.
+- **Is a faithful playback worth angles that spin?** It's taken to be. An order that spins beside its
+  pole still wins if it strays less than the others over the whole shot, and only straying is flagged.
 
 ## Rules that must always hold
 1. Every frame number in my shot is in the move file exactly once, and no other is.
@@ -20,6 +27,7 @@
 
 ## Other rules
 - A shot is refused if it has no frames, or repeats a frame number, even with the same orientation.
+- A shot is also refused if it isn't UTF-8, or names a column twice, even one that's ignored.
 - A frame number is a whole number within 10^14 of zero. Not far beyond that, the old reader's floats
   can't name each eighth of a frame.
 - A quaternion may have any length but zero, as it could for the old writer.
@@ -34,7 +42,8 @@
 - A step's deviation is rounded to 0.001° before it's compared with the swing limit. So one that's
   less than 0.001° over the limit may go unflagged.
 - If the report can't be printed, the move stays written and standard error says so. The exit code
-  is then 1 if the move swings, and otherwise 101.
+  is then 1 if the move swings, and otherwise 101. A closed pipe, as with `| head`, gets no message,
+  and the code may be 141.
 - A frame within the tolerance of gimbal lock (less 0.002° for rounding) may be moved onto it.
 - The first frame has the usual angles, with the middle turn within 90° and the others within 180°,
   unless it's at gimbal lock.

@@ -89,9 +89,9 @@ that's handed over to be saved or printed. They don't say that a valid shot is a
   on tumbles, on steps of any size and beside gimbal lock.
 - Parsing the CSV and the options, all the trigonometry (which the tolerance check uses too), the
   Python, and the report's first four lines.
-- That the chosen angles are smooth. The planner finds the best way through the angles that it tries,
-  and doesn't pick one that swings if it tried one that doesn't. At gimbal lock it tries only a few
-  of the endless choices. Beside steps of ordinary size, one of those strays at most a quarter more
-  than the best.
+- That the chosen angles are smooth. Of the moves that the planner tries, it picks one with no swings
+  if there is one. At gimbal lock it tries only a few of the endless choices, so it can flag a swing
+  that another would just have avoided. Within 15° of the pole, a test finds one of those few within
+  25% of the best.
 - That a crash, a full disk or a second run leaves a whole move file, and that a link to the shot
   is recognized as the shot.
