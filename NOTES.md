@@ -1,21 +1,8 @@
 # Notes
 
 ## Open questions about the spec
-- **What is "the stated tolerance"?** The spec states none. It's 0.01° unless `--tolerance` gives
-  another, and it's measured as the one turn that takes the stored orientation to the original.
-- **What is "the intended motion"?** A shot only has orientations at its frames. Between two
-  neighbors, the camera is taken to turn at an even speed, about one axis, the shorter way round.
-- **How large is a "swing"?** More than 0.1° from the intended motion, unless `--swing` gives another
-  limit. That's about five pixels of a 2K picture through a 40° lens.
-- **Which axis orders are "permitted"?** The six that use each axis once, unless `--order` names fewer.
-- **Should a move that still swings be written?** It is, and the exit code is 1.
-- **Should a shot that may have been cut short be refused?** It isn't, if its last row still has all
-  of its cells. examples/turn.csv without its last seven bytes is written with its last frame 5° off,
-  and no warning. Requiring a final newline would catch that, but would refuse some good files.
-- **Which way does a camera go that turns exactly half a turn on each frame?** Each step is chosen
-  alone, so it may go back and forth, as in 0, 180, 0, -180, and that isn't flagged.
-- **Is a faithful playback worth angles that spin?** It's taken to be. An order that spins beside its
-  pole still wins if it strays less than the others over the whole shot, and only straying is flagged.
+- **Is `0.10000000000000001` a whole number of thousandths?** It's taken to be, since the old reader
+  can't tell it from 0.1. An angle is judged by the number that the old reader makes of it.
 
 ## Rules that must always hold
 1. Every frame number in my shot is in the move file exactly once, and no other is.
@@ -24,8 +11,24 @@
 4. The whole shot uses one axis order, and it's one that I permitted.
 5. If the old reader still swings between two frames, I'm told which.
 6. My move file is never left half written or replaced by a wrong one, and my shot is never changed.
+7. A repaired file keeps rules 1 to 6. Its shot is what the old reader shows on the input's frames.
+8. Repair never makes my file worse. If it has no jumps and its order is permitted, the result strays
+   no more beyond the swing limit in total. If it also has no swings, its order and angles come back
+   unchanged.
+9. Checking tells me of every jump and swing, and changes no file.
 
 ## Other rules
+- The tolerance is 0.01° unless `--tolerance` gives another. It's measured as the one turn that takes
+  the stored orientation to the original.
+- The intended motion between two neighbors is an even turn about one axis, the shorter way round.
+- A swing is more than 0.1° from the intended motion, unless `--swing` gives another limit.
+- The six orders that use each axis once are permitted, unless `--order` names fewer.
+- A move that still swings is written, and the exit code is 1.
+- An input that may have been cut short isn't refused, if its last row still has all of its cells.
+- If a camera turns exactly half a turn on each frame, each step is chosen alone. So it may go back
+  and forth, as in 0, 180, 0, -180, and that isn't flagged.
+- An order that spins beside its pole still wins if it strays less than the others over the whole
+  shot. Only straying is flagged.
 - A shot is refused if it has no frames, or repeats a frame number, even with the same orientation.
 - A shot is also refused if it isn't UTF-8, or names a column twice, even one that's ignored.
 - A frame number is a whole number within 10^14 of zero. Not far beyond that, the old reader's floats
@@ -45,5 +48,21 @@
   is then 1 if the move swings, and otherwise 101. A closed pipe, as with `| head`, gets no message,
   and the code may be 141.
 - A frame within the tolerance of gimbal lock (less 0.002° for rounding) may be moved onto it.
-- The first frame has the usual angles, with the middle turn within 90° and the others within 180°,
-  unless it's at gimbal lock.
+- A planned move's first frame has the usual angles, with the middle turn within 90° and the others
+  within 180°, unless it's at gimbal lock.
+
+### Move files as input
+- An input is a move file if its first line is `camera-move 1`. Lines end, and are counted, as they
+  are for the old reader. So a file that begins with a byte-order mark is taken for CSV.
+- A move file is refused if the old reader refuses it, a frame number is beyond 10^14, or an angle
+  isn't a whole number of thousandths within 10^9° of zero. One line at fault is named, if any is.
+- A step is a jump if a stored angle changes by more than 180°. A jump is never also a swing.
+- `--check` is refused with `--out` or a CSV shot. It ignores `--order` and `--tolerance`, though
+  their values still have to be valid. If its report can't be printed, standard error says so.
+- Repair keeps the file's order if that's permitted, and the move planned in it has no swings.
+  Otherwise it chooses as for a CSV shot.
+- If the file has no jumps and its order is permitted, its own order and angles are written instead,
+  unless the planned move strays strictly less beyond the swing limit. The totals add up the sizes
+  that reports print. The text is always in the writer's own layout, with three places and LF.
+- Repair is refused if an angle jumps across skipped frame numbers, and that angle is beyond ±180° at
+  either end. Every other jump is taken as an accident.
