@@ -39,6 +39,22 @@ pub fn Angles.columns(self, order: Order) -> [Degrees; 3] {
   }
 }
 
+pub fn Angles.from_columns(columns: [Degrees; 3], order: Order) -> Angles {
+  claim result.about('x', order) == columns[0]
+    and result.about('y', order) == columns[1]
+    and result.about('z', order) == columns[2]
+
+  [x, y, z] = columns
+  match order {
+    :xyz => Angles { first: x, middle: y, last: z }
+    :xzy => Angles { first: x, middle: z, last: y }
+    :yxz => Angles { first: y, middle: x, last: z }
+    :yzx => Angles { first: y, middle: z, last: x }
+    :zxy => Angles { first: z, middle: x, last: y }
+    :zyx => Angles { first: z, middle: y, last: x }
+  }
+}
+
 // The angle about an axis, going by where its letter stands in the order's name.
 pub spec fn Angles.about(self, axis: u8, order: Order) -> Degrees {
   if order.name[0] == axis { @first } else if order.name[1] == axis { @middle } else { @last }

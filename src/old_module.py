@@ -19,6 +19,9 @@ class OldMove:
     def keys(self) -> list[OldKey]:
         return [OldKey(frame, *angles) for frame, angles in zip(self.move.frames, self.move.angles)]
 
+    def find_frame_beyond(self, limit: int) -> int | None:
+        return next((at for at, frame in enumerate(self.move.frames) if abs(frame) > limit), None)
+
     def quaternions_at(self, times: list[float]) -> list[float]:
         return [part for time in times for part in self.move.orientation_at(time)]
 

@@ -13,6 +13,10 @@ pub port OldModule {
   OldMove.order(self) readonly -> Text
   OldMove.keys(self) readonly -> List<OldKey>
 
+  // Returns the position of the first frame that's farther than `limit` from zero. Python's numbers
+  // have no limit, so ask this before `keys`, unless the file is known to be good.
+  OldMove.find_frame_beyond(self, limit: Int) readonly -> Int?
+
   // Returns w, x, y and z for each time. A flat list crosses from Python much faster than records.
   OldMove.quaternions_at(self, times: [F64]) readonly -> List<F64>
     guarded claim result.size == 4 * times.size

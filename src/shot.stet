@@ -4,7 +4,7 @@ import ./orientation { Orientation }
 
 // The old reader takes a time as a float. Not far beyond this, that can't hold an eighth of a
 // frame.
-const max_frame = 100_000_000_000_000
+pub const max_frame = 100_000_000_000_000
 
 pub type Frame = Int where -max_frame <= it <= max_frame
 pub data Pose { frame: Frame, orientation: Orientation }
