@@ -166,18 +166,62 @@ spec fn was_played(played: OldMove, step: Step) -> Bool {
   }
 }
 
-// Returns how far the old reader strays from one turn. It's asked for the peak, and also for each
-// eighth, which would show it if the reader didn't blend as the search expects.
+// Returns how far the old reader strays from one turn.
 fn play_step(played: OldMove, order: Order, start: Key, end: Key, intended: Turn) -> F64 {
+  times = times_to_play(order, start, end, intended)
+  motion.widest_gap(
+    times.map(time => intended.at(share_of(time, start, end))),
+    played.orientations_at(times),
+  )
+}
+
+// The old reader is asked for the peak, and also for each eighth, which would show it if the reader
+// didn't blend as the search expects.
+fn times_to_play(order: Order, start: Key, end: Key, intended: Turn) -> List<F64> {
   var shares = List.filled_by(sample_count, share_at)
   shares.push(peak.find(start.angles, end.angles, order, intended).share)
+  shares.map(share => F64(start.frame) + F64(end.frame - start.frame) * share)
+}
 
-  (from, length) = (F64(start.frame), F64(end.frame - start.frame))
-  times = shares.map(share => from + length * share)
+// Beside a large frame number a time gets rounded, so its share is worked out again.
+fn share_of(time: F64, start: Key, end: Key) -> F64 {
+  (time - F64(start.frame)) / F64(end.frame - start.frame)
+}
 
-  // Beside a large frame number a time gets rounded, so its share is worked out again.
+// Angles.blend is within this many degrees of the old reader, even for angles near 10^9.
+const blend_error = 0.00001
+
+// Returns the deviation that `verify` would give a step, if that's over the limit. Python takes
+// most of a run's time, so the old reader is only asked where it could change the last digit.
+pub fn swing_size(
+  played: OldMove,
+  order: Order,
+  start: Key,
+  end: Key,
+  intended: Motion,
+  limit: SwingLimit,
+) -> Degrees? {
+  claim if result is some(size) { size > limit }
+
+  // What this search can miss is too little to round to more than the limit.
+  floor = F64(limit)
+  rough = intended.deviation_by(turn => peak.find(start.angles, end.angles, order, turn, floor).gap)
+  if rough <= floor { return none }
+
+  estimate = intended.deviation_by(turn => estimate_step(order, start, end, turn))
+  var size = angles.rounded(estimate - blend_error)
+  if size != angles.rounded(estimate + blend_error) {
+    size = angles.rounded(intended.deviation_by(turn => play_step(played, order, start, end, turn)))
+  }
+
+  if size > limit { size } else { none }
+}
+
+// Returns what `play_step` would, to within `blend_error`.
+fn estimate_step(order: Order, start: Key, end: Key, intended: Turn) -> F64 {
+  shares = times_to_play(order, start, end, intended).map(time => share_of(time, start, end))
   motion.widest_gap(
-    times.map(time => intended.at((time - from) / length)),
-    played.orientations_at(times),
+    shares.map(share => intended.at(share)),
+    shares.map(share => start.angles.blend(end.angles, share, order)),
   )
 }
