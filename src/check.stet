@@ -1,0 +1,55 @@
+// Finds the jumps and swings in a move file.
+import ./angles { Degrees, Order, half_turn, within_half_turn }
+import ./motion { Motion }
+import ./move { Key }
+import ./move_file { MoveFile }
+import ./old_module { OldMove }
+import ./playback { SwingLimit }
+import ./shot { Frame, Shot }
+
+pub type Verdict = smooth | jump | swing(Degrees)
+
+// What checking finds between two neighboring frames.
+pub data Finding { from: Frame, to: Frame, verdict: Verdict }
+
+pub fn of_file(file: MoveFile, limit: SwingLimit) -> List<Finding> {
+  of_keys(file.played, file.order, file.keys, file.shot, limit)
+}
+
+// Returns a finding for each step. `order` and `keys` are what `played` holds.
+pub fn of_keys(
+  played: OldMove,
+  order: Order,
+  keys: [Key],
+  shot: Shot,
+  limit: SwingLimit,
+) -> List<Finding> {
+  require keys.size == shot.poses.size
+
+  var findings = List<Finding>()
+  for at in 1..keys.size {
+    (start, end) = (keys[at - 1], keys[at])
+    intended = Motion.between(shot.poses[at - 1].orientation, shot.poses[at].orientation)
+    verdict = judge(played, order, start, end, intended, limit)
+    findings.push(Finding { from: start.frame, to: end.frame, verdict })
+  }
+
+  findings
+}
+
+fn judge(
+  played: OldMove,
+  order: Order,
+  start: Key,
+  end: Key,
+  intended: Motion,
+  limit: SwingLimit,
+) -> Verdict {
+  claim (result is :jump) == not within_half_turn(end.angles, start.angles)
+
+  if start.angles.longest_step_to(end.angles) > half_turn { return :jump }
+  size = playback.swing_size(played, order, start, end, intended, limit) else return :smooth
+  :swing(size)
+}
+
+pub fn is_clean(findings: [Finding]) -> Bool { findings.all(found => found.verdict is :smooth) }
