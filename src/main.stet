@@ -1,23 +1,29 @@
 // movewriter SHOT --out MOVE
+// movewriter FILE --check
 //
 // Writes a camera move file whose angles don't spin or flip, and reports any swings that remain.
+// Or lists the jumps and swings in one that already exists.
 import cli
 import io
 import system
 import ./angles { Order }
+import ./check
 import ./move { Move, has_frames_of, never_jumps }
+import ./move_file { MoveFile }
 import ./planner
 import ./playback { Limits, SwingLimit, Tolerance }
 import ./report
 import ./shot { Shot }
 
-claim never uses files except [io.is_same_file, io.read_text, io.save]
+claim never uses files except [io.is_same_file, io.read, io.read_text, io.save]
 
-// Only --out is ever saved, and only once it's known not to be the shot.
+// Only --out is ever saved, never with --check, and only once it's known not to be the shot.
 claim before io.save(path, _, _) {
   any cli.read<Options>(_, _, _, _, _) returned options {
-    identical(path, options.out.path())
-      and io.is_same_file(options.shot.path(), options.out.path()) returned false
+    not options.check
+      and options.out is some(out)
+      and identical(path, out.path())
+      and io.is_same_file(options.shot.path(), out.path()) returned false
   }
 }
 
@@ -50,11 +56,14 @@ spec fn was_read(shot: Shot, options: Options) -> Bool {
 // the columns frame, qw, qx, qy and qz. Exits with 1 if the move that it wrote still swings.
 data Options {
   shot: cli.File,
-  out: cli.File,  // the move file to write
+  out: cli.File?,  // the move file to write
+  check: Bool,  // list a move file's jumps and swings, and write nothing
   orders: List<Order>,  // permit just this axis order, and not all six
   tolerance: Tolerance = playback.default_tolerance,  // how far off the camera may be on a frame
   swing: SwingLimit = playback.default_swing_limit,  // flag more than this between frames
 }
+  where check or out is not none, "--out is needed",
+    not check or out is none, "--check writes nothing, so it takes no --out"
 
 Options is cli.Cli {
   shot as "SHOT",
@@ -80,16 +89,18 @@ spec fn was_reported(options: Options, has_swings: Bool) -> Bool {
 
 type Failure { message: Text }
 
+fn Options.refusal(self, reason: Str) -> Failure { Failure { message: "{@shot.text()}: {reason}" } }
+
 // Returns true if the move that it wrote has no swings.
-fn run(options: Options) -> Bool {
+fn write_move(options: Options, out: Path) -> Bool {
   claim if succeeds { was_reported(options, not result) }
 
-  if io.is_same_file(options.shot.path(), options.out.path()) {
+  if io.is_same_file(options.shot.path(), out) {
     fail Failure { message: "--out would overwrite the shot" }
   }
 
   input = io.read_text(options.shot.path())
-  original = Shot.from_csv(input) catch e { fail Failure { message: "{options.shot.text()}: {e}" } }
+  original = Shot.from_csv(input) catch e { fail options.refusal("{e}") }
 
   limits = Limits { tolerance: options.tolerance, swing: options.swing }
   permitted: [Order] = if options.orders.is_empty() { Order.all } else { options.orders }
@@ -99,15 +110,37 @@ fn run(options: Options) -> Bool {
     fail Failure { message: "nothing was written, because {e}" }
   }
 
-  io.save(options.out.path(), text)
+  io.save(out, text)
   Console.print(report.describe(planned, played, limits))
-
-  // The runtime only mentions lost output if the exit code is 0, so a list of swings could vanish.
-  if Stdout.flush() is :failed(reason) and reason is not :busy {
+  if is_output_lost() {
     Log.line("movewriter: the move was written, but its report was lost")
   }
 
   played.swings(limits.swing).is_empty()
+}
+
+// Returns true if the file has no jumps or swings.
+fn check_move(options: Options) -> Bool {
+  input = io.read(options.shot.path())
+  if not move_file.has_title(input) {
+    fail options.refusal("--check needs a move file, whose first line is \"camera-move 1\"")
+  }
+
+  file = MoveFile.read(input) catch e { fail options.refusal("{e}") }
+  findings = check.of_file(file, options.swing)
+  Console.print(report.describe_check(file.keys.size, file.order, findings))
+  if is_output_lost() {
+    Log.line("movewriter: the file was checked, but its report was lost")
+  }
+
+  check.is_clean(findings)
+}
+
+// The runtime only mentions lost output if the exit code is 0, so a list of swings could vanish.
+fn is_output_lost() -> Bool { Stdout.flush() is :failed(reason) and reason is not :busy }
+
+fn run(options: Options) -> Bool {
+  if options.out is some(out) { write_move(options, out.path()) } else { check_move(options) }
 }
 
 fn main() -> u8 {

@@ -21,6 +21,18 @@ const graze = """
   2,0.689508605,0.08787901,0.713949837,-0.084444019
   """
 
+// A pan whose stored angle wraps round after frame 2, and then whips.
+const old_move = """
+  camera-move 1
+  order xyz
+  1 0.000 0.000 170.000
+  2 0.000 0.000 179.000
+  3 0.000 0.000 -172.000
+  4 0.000 20.000 -152.000
+  5 0.000 22.000 -150.000
+
+  """
+
 const turn: [u8] = embed "../examples/turn.csv"
 
 fn with_tool(scene: fn()) {
@@ -30,6 +42,8 @@ fn with_tool(scene: fn()) {
     ("graze.csv", graze),
     ("turn.csv", turn),
     ("twice.csv", "{pan}2,1,0,0,0\n"),
+    ("old.move", old_move),
+    ("fine.move", "camera-move 1\norder xyz\n1 0.000 0.000 0.000\n2 0.000 1.0005 0.000\n"),
     ("out.move", "earlier"),
   ]
 
@@ -92,6 +106,8 @@ test "only a permitted order is used" with scenarios {
   })
 }
 
+const bad_angle = "an angle has to be a whole number of thousandths, within 10^9 of zero"
+
 test "a refused run says why, and changes no file" with scenarios {
   (command, message) = each(
     ("twice.csv -o out.move", "twice.csv: frame 2 appears more than once"),
@@ -99,6 +115,10 @@ test "a refused run says why, and changes no file" with scenarios {
     ("pan.csv -o missing/out.move", `"missing/out.move": no such file or folder`),
     ("pan.csv -o ./pan.csv", "--out would overwrite the shot"),
     ("pan.csv -o out.move --tolerance 0.001", "--tolerance must be 0.002 to 180 (see --help)"),
+    ("pan.csv", "--out is needed (see --help)"),
+    ("old.move --check -o out.move", "--check writes nothing, so it takes no --out (see --help)"),
+    ("pan.csv --check", `pan.csv: --check needs a move file, whose first line is "camera-move 1"`),
+    ("fine.move --check", "fine.move: line 4: {bad_angle}"),
   )
 
   with_tool(() => {
@@ -187,4 +207,50 @@ test "whatever fails, the move file is the old one or the new one" with scenario
 
 test "two runs at once leave one of their files, whole" with scenarios {
   with_tool(() => check_concurrent("pan.csv -o out.move", "whip.csv -o out.move"))
+}
+
+test "checking lists jumps and swings, whatever --order and --tolerance say" with scenarios {
+  options = each("", " --order zyx --tolerance 30")
+  with_tool(() => {
+    stdout = """
+      5 frames, axis order xyz
+      1 jump, 1 swing
+      jump: frames 2 to 3
+      swing: frames 3 to 4, 0.877°
+
+      """
+    expect run_command("old.move --check{options}") == CommandResult { exit_code: 1, stdout }
+    expect read_file("old.move") == old_move and read_file("out.move") == "earlier"
+  })
+}
+
+fn check_lines(lines: Str, options: Str = "") -> CommandResult {
+  write_file("any.move", "camera-move 1\norder xyz\n{lines}")
+  run_command("any.move --check {options}")
+}
+
+test "jumps and swings are listed together, in frame order" with scenarios {
+  with_tool(() => {
+    stdout = """
+      5 frames, axis order xyz
+      2 jumps, 2 swings
+      swing: frames 1 to 2, 0.877°
+      jump: frames 2 to 3
+      swing: frames 3 to 4, 0.877°
+      jump: frames 4 to 5
+
+      """
+    expect check_lines("1 0 0 0\n2 0 20 20\n3 0 0 360\n4 0 20 380\n5 0 0 0\n")
+      == CommandResult { exit_code: 1, stdout }
+  })
+}
+
+test "checking exits with 0 only if it finds neither a jump nor a swing" with scenarios {
+  with_tool(() => {
+    expect check_lines("1 0 0 0\n")
+      == CommandResult { stdout: "1 frame, axis order xyz\n0 jumps, 0 swings\n" }
+    expect check_lines("1001 0 0 0\n1101 0 360 0\n").exit_code == 1
+    expect check_lines("1 0 0 0\n2 0 20 20\n", "--swing 0.876").exit_code == 1
+    expect check_lines("1 0 0 0\n2 0 20 20\n", "--swing 0.877").exit_code == 0
+  })
 }

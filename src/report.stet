@@ -1,5 +1,6 @@
-// What the command prints about a move that it has written.
-import ./angles { Degrees }
+// What the command prints about a move that it has written, or a file that it has checked.
+import ./angles { Degrees, Order }
+import ./check { Finding }
 import ./move { Move }
 import ./playback { Limits, Playback, Step }
 
@@ -31,9 +32,33 @@ spec fn lines_for(swings: [Step]) -> [u8] {
 fn summary(move: Move, played: Playback, limits: Limits) -> Text {
   worst_between: Degrees = played.steps.map(step => step.deviation).max() else 0
   """
-    {move.keys.size.with_noun("frame", "frames")}, axis order {move.order.name}
+    {title(move.keys.size, move.order)}
     worst error on a frame: {played.worst_frame_error}° (tolerance {limits.tolerance}°)
     worst error found between frames: {worst_between}° (swing limit {limits.swing}°)
     {played.swings(limits.swing).size.with_noun("swing", "swings")}
     """
+}
+
+fn title(frame_count: Size, order: Order) -> Text {
+  "{frame_count.with_noun("frame", "frames")}, axis order {order.name}"
+}
+
+// Returns the report of --check, without its last newline.
+pub fn describe_check(frame_count: Size, order: Order, findings: [Finding]) -> Text {
+  var text = "{title(frame_count, order)}\n{counts(findings)}"
+  for found in findings {
+    match found.verdict {
+      :smooth => {}
+      :jump => text.add("\njump: frames {found.from} to {found.to}")
+      :swing(size) => text.add("\nswing: frames {found.from} to {found.to}, {size}°")
+    }
+  }
+
+  text
+}
+
+fn counts(findings: [Finding]) -> Text {
+  jumps = findings.count(found => found.verdict is :jump)
+  swings = findings.count(found => found.verdict is :swing(_))
+  "{jumps.with_noun("jump", "jumps")}, {swings.with_noun("swing", "swings")}"
 }
