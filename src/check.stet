@@ -1,7 +1,7 @@
 // Finds the jumps and swings in a move file.
 import ./angles { Degrees, Order, half_turn, within_half_turn }
 import ./motion { Motion }
-import ./move { Key }
+import ./move { Key, Move }
 import ./move_file { MoveFile }
 import ./old_module { OldMove }
 import ./playback { SwingLimit }
@@ -16,8 +16,12 @@ pub fn of_file(file: MoveFile, limit: SwingLimit) -> List<Finding> {
   of_keys(file.played, file.order, file.keys, file.shot, limit)
 }
 
+pub fn of_move(move: Move, shot: Shot, limit: SwingLimit) -> List<Finding> {
+  of_keys(OldMove.read(move.file_text()), move.order, move.keys, shot, limit)
+}
+
 // Returns a finding for each step. `order` and `keys` are what `played` holds.
-pub fn of_keys(
+fn of_keys(
   played: OldMove,
   order: Order,
   keys: [Key],
@@ -53,3 +57,8 @@ fn judge(
 }
 
 pub fn is_clean(findings: [Finding]) -> Bool { findings.all(found => found.verdict is :smooth) }
+
+// Returns how far the swings stray beyond the limit, added up.
+pub fn excess(findings: [Finding], limit: SwingLimit) -> Degrees {
+  findings.sum(found => if found.verdict is :swing(size) { size - limit } else { 0 })
+}

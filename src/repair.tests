@@ -1,0 +1,117 @@
+fn file_of(order: Order, lines: Str) -> MoveFile {
+  MoveFile.read("camera-move 1\norder {order.name}\n{lines}")
+}
+
+fn repaired(file: MoveFile, permitted: [Order] = Order.all, limits: Limits = Limits {}) -> Move {
+  of_file(file, permitted, limits).move
+}
+
+fn Move.is_copy_of(self, file: MoveFile) -> Bool { @order == file.order and @keys == file.keys }
+
+test "a jump is unwrapped in the file's own order, though another is listed first" {
+  order = each(Order.all)
+  file = file_of(order, "1 0 0 0\n2 179 0 0\n3 -179 0 0\n")
+  expect repaired(file).file_text().ends_with("3 181.000 0.000 0.000\n")
+  expect repaired(file).order == order
+}
+
+test "the file's order is kept if it has no swings, even where another strays less" {
+  file = file_of(:xyz, "1 0 70 178\n2 4 73 -178\n")
+  expect planner.plan(file.shot, Order.all, Limits {}).order != :xyz
+  expect repaired(file).order == :xyz
+}
+
+test "a flip over the pole is mended in the file's own order" {
+  expect repaired(file_of(:zyx, "1 0 89 0\n2 180 89 180\n")).file_text()
+    == "camera-move 1\norder zyx\n1 0.000 89.000 0.000\n2 0.000 91.000 0.000\n"
+}
+
+test "an order that isn't permitted is replaced, even in a good file" {
+  expect repaired(file_of(:xyz, "1 0 0 370\n2 0 0 380\n"), [:zyx, :yxz]).file_text()
+    == "camera-move 1\norder zyx\n1 0.000 0.000 10.000\n2 0.000 0.000 20.000\n"
+}
+
+test "a good file keeps its angles, whatever they start at and however they twist on the pole" {
+  file = file_of(:xyz, each("1 720 100 -999999999\n", "1 0 90 0\n2 50 90 50\n3 10 90 10\n"))
+  expect repaired(file).is_copy_of(file)
+}
+
+test "a file that swings stays as it is if the planned move only ties with it" {
+  file = file_of(:xyz, "1 0 0 360\n2 0 20 380\n")
+  expect repaired(file, [:xyz]).is_copy_of(file)
+}
+
+test "or if the planned move only seems better at the eighths" {
+  file = file_of(:yzx, "1 180 135 -45\n2 73.705 16.357 58.602\n")
+  planned = planner.plan(file.shot, [:yzx], Limits {})
+  expect reported_excess(planned, file, Limits {}) > excess(check.of_file(file, 0.1), 0.1)
+  expect repaired(file, [:yzx]).is_copy_of(file)
+}
+
+test "a turn that may have been keyed by hand is refused, at the first such step" {
+  (from, to) = each(("0", "360"), ("360", "0"), ("0", "180.001"), ("-180.001", "170"))
+  (before, after) = each(("", " 0 0"), ("0 ", " 0"), ("0 0 ", ""))
+  lines = "0 0 0 0\n1 {before}{from}{after}\n3 {before}{to}{after}\n9 900 900 900\n"
+  expect repaired(file_of(each(Order.all), lines)) fails KeyedTurn { from: 1, to: 3 }
+}
+
+test "every other jump is taken as an accident" {
+  lines = each(
+    "1 0 0 0\n2 0 360 0\n",           // No frame is skipped.
+    "1 0 180 0\n101 0 -180 0\n",      // Neither end is beyond half a turn.
+    "1 400 179 0\n101 400 -179 0\n",  // The angle that's beyond it isn't the one that jumps.
+  )
+
+  [start, end] = repaired(file_of(:xyz, lines)).keys else panic("there are two frames")
+  expect start.angles.longest_step_to(end.angles) <= 2
+}
+
+// Strides in multiples of 15° often land on a pole or reach half a turn, and now and then jump.
+type Stride = Int where -13 <= it <= 13
+data AnyFile { order: Order, start: [i8; 3], steps: List<[(Stride, i8); 3]> }
+
+fn AnyFile.read(self) -> MoveFile {
+  var columns = @start.map(angle => Degrees(Int(angle) * 15))
+  var lines = "0 {columns[0]} {columns[1]} {columns[2]}\n"
+  for at, step in @steps {
+    for axis, (stride, nudge) in step {
+      columns[axis] += Degrees(stride * 15) + Degrees.units(nudge)
+    }
+
+    lines.add("{at + 1} {columns[0]} {columns[1]} {columns[2]}\n")
+  }
+
+  file_of(@order, lines)
+}
+
+// Adds up the sizes that a move's report would print, less the limit.
+fn reported_excess(move: Move, file: MoveFile, limits: Limits) -> Degrees {
+  played = playback.verify(move.file_text(), move, file.shot, limits.tolerance)
+  played.swings(limits.swing).sum(step => step.deviation - limits.swing)
+}
+
+// The rules as the ticket words them, with every move played through the old reader.
+fn slow_repair(file: MoveFile, permitted: [Order], limits: Limits) -> Move {
+  var planned = planner.plan(file.shot, [file.order], limits)
+  if not permitted.has(file.order) or reported_excess(planned, file, limits) > 0 {
+    planned = planner.plan(file.shot, permitted, limits)
+  }
+
+  own = Move.new(file.shot, file.order, file.keys.map(key => key.angles))
+  has_jumps = own.keys != file.keys
+  if has_jumps or not permitted.has(file.order) { return planned }
+  is_better = reported_excess(planned, file, limits) < reported_excess(own, file, limits)
+  if is_better { planned } else { own }
+}
+
+test "any file is repaired as the slow version does it" (
+  any_file: AnyFile,
+  other: Order,
+  limits: Limits,
+) {
+  file = any_file.read()
+  choices: [List<Order>] = [copy Order.all, [other], [other, file.order]]
+  for permitted in choices {
+    expect repaired(file, permitted, limits) == slow_repair(file, permitted, limits)
+  }
+}
