@@ -2,7 +2,7 @@
 // movewriter FILE --check
 //
 // Writes a camera move file whose angles don't spin or flip, and reports any swings that remain.
-// Or lists the jumps and swings in one that already exists.
+// The shot is a CSV file, or a move file to repair. --check lists a move file's jumps and swings.
 import cli
 import io
 import system
@@ -12,10 +12,11 @@ import ./move { Move, has_frames_of, never_jumps }
 import ./move_file { MoveFile }
 import ./planner
 import ./playback { Limits, SwingLimit, Tolerance }
+import ./repair
 import ./report
 import ./shot { Shot }
 
-claim never uses files except [io.is_same_file, io.read, io.read_text, io.save]
+claim never uses files except [io.is_same_file, io.read, io.save]
 
 // Only --out is ever saved, never with --check, and only once it's known not to be the shot.
 claim before io.save(path, _, _) {
@@ -46,17 +47,22 @@ claim before io.save(_, contents, _) {
 
 // The shot was parsed from the whole of the file that the command line names.
 spec fn was_read(shot: Shot, options: Options) -> Bool {
-  any io.read_text(path, _) returned input {
+  any io.read(path, _) returned input {
     identical(path, options.shot.path())
-      and any Shot.from_csv(text) returned parsed { text == input and identical(parsed, shot) }
+      and if move_file.has_title(input) {
+        any MoveFile.read(given) returned file { given == input and identical(file.shot, shot) }
+      } else {
+        any Shot.from_csv(text) returned parsed { text.bytes == input and identical(parsed, shot) }
+      }
   }
 }
 
 // Writes a camera move file whose angles don't spin or flip between frames. SHOT is a CSV file with
-// the columns frame, qw, qx, qy and qz. Exits with 1 if the move that it wrote still swings.
+// the columns frame, qw, qx, qy and qz, or a move file to repair or check. Exits with 1 if the move
+// that it wrote still swings, or the one that it checked has a jump or a swing.
 data Options {
   shot: cli.File,
-  out: cli.File?,  // the move file to write
+  out: cli.File?,  // the move file to write (required without --check)
   check: Bool,  // list a move file's jumps and swings, and write nothing
   orders: List<Order>,  // permit just this axis order, and not all six
   tolerance: Tolerance = playback.default_tolerance,  // how far off the camera may be on a frame
@@ -72,6 +78,8 @@ Options is cli.Cli {
   tolerance as "--tolerance DEGREES",
   swing as "--swing DEGREES"
 }
+
+fn Options.limits(self) -> Limits { Limits { tolerance: @tolerance, swing: @swing } }
 
 // The report on the checked move was printed, with --swing as its limit. `has_swings` says whether
 // any step was over that.
@@ -99,24 +107,41 @@ fn write_move(options: Options, out: Path) -> Bool {
     fail Failure { message: "--out would overwrite the shot" }
   }
 
-  input = io.read_text(options.shot.path())
-  original = Shot.from_csv(input) catch e { fail options.refusal("{e}") }
-
-  limits = Limits { tolerance: options.tolerance, swing: options.swing }
+  input = io.read(options.shot.path())
   permitted: [Order] = if options.orders.is_empty() { Order.all } else { options.orders }
-  planned = planner.plan(original, permitted, limits)
-  text = planned.file_text()
-  played = playback.verify(text, planned, original, limits.tolerance) catch e {
+  if move_file.has_title(input) {
+    file = MoveFile.read(input) catch e { fail options.refusal("{e}") }
+    repaired = repair.of_file(file, permitted, options.limits()) catch e {
+      fail options.refusal("nothing was written, because {e}")
+    }
+
+    before = report.describe_before(file.order, repaired.before)
+    return save_and_report(options, out, repaired.move, file.shot, before)
+  }
+
+  text = input.utf8() else fail io.error(options.shot.path(), :not_utf8)
+  original = Shot.from_csv(text) catch e { fail options.refusal("{e}") }
+  planned = planner.plan(original, permitted, options.limits())
+  save_and_report(options, out, planned, original, none)
+}
+
+// Returns true if the move has no swings. The report begins with `first_line`, if there is one.
+fn save_and_report(options: Options, out: Path, move: Move, shot: Shot, first_line: Str?) -> Bool {
+  proved require has_frames_of(move, shot)
+
+  text = move.file_text()
+  played = playback.verify(text, move, shot, options.tolerance) catch e {
     fail Failure { message: "nothing was written, because {e}" }
   }
 
   io.save(out, text)
-  Console.print(report.describe(planned, played, limits))
+  if first_line is some(line) { Console.print(line) }
+  Console.print(report.describe(move, played, options.limits()))
   if is_output_lost() {
     Log.line("movewriter: the move was written, but its report was lost")
   }
 
-  played.swings(limits.swing).is_empty()
+  played.swings(options.swing).is_empty()
 }
 
 // Returns true if the file has no jumps or swings.

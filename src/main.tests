@@ -44,6 +44,8 @@ fn with_tool(scene: fn()) {
     ("twice.csv", "{pan}2,1,0,0,0\n"),
     ("old.move", old_move),
     ("fine.move", "camera-move 1\norder xyz\n1 0.000 0.000 0.000\n2 0.000 1.0005 0.000\n"),
+    ("table.move", "camera-move 1\norder zxy\n1001 0.000 0.000 0.000\n1101 0.000 360.000 0.000\n"),
+    ("latin.csv", [0xb0]),
     ("out.move", "earlier"),
   ]
 
@@ -106,6 +108,7 @@ test "only a permitted order is used" with scenarios {
   })
 }
 
+const keyed_turn = "frames 1001 to 1101 may be a turn that was keyed by hand"
 const bad_angle = "an angle has to be a whole number of thousandths, within 10^9 of zero"
 
 test "a refused run says why, and changes no file" with scenarios {
@@ -119,11 +122,16 @@ test "a refused run says why, and changes no file" with scenarios {
     ("old.move --check -o out.move", "--check writes nothing, so it takes no --out (see --help)"),
     ("pan.csv --check", `pan.csv: --check needs a move file, whose first line is "camera-move 1"`),
     ("fine.move --check", "fine.move: line 4: {bad_angle}"),
+    ("fine.move -o out.move", "fine.move: line 4: {bad_angle}"),
+    ("old.move -o ./old.move", "--out would overwrite the shot"),
+    ("table.move -o out.move", "table.move: nothing was written, because {keyed_turn}"),
+    ("latin.csv -o out.move", `"latin.csv": it isn't UTF-8 text`),
   )
 
   with_tool(() => {
     expect run_command(command) == CommandResult { exit_code: 2, stderr: "movewriter: {message}\n" }
     expect read_file("out.move") == "earlier" and read_file("pan.csv") == pan
+    expect read_file("old.move") == old_move
   })
 }
 
@@ -202,7 +210,8 @@ test "without --order, each of the six orders is used where it alone suits the s
 }
 
 test "whatever fails, the move file is the old one or the new one" with scenarios {
-  with_tool(() => check_all_or_nothing("pan.csv -o out.move"))
+  input = each("pan.csv", "old.move")
+  with_tool(() => check_all_or_nothing("{input} -o out.move"))
 }
 
 test "two runs at once leave one of their files, whole" with scenarios {
@@ -252,5 +261,86 @@ test "checking exits with 0 only if it finds neither a jump nor a swing" with sc
     expect check_lines("1001 0 0 0\n1101 0 360 0\n").exit_code == 1
     expect check_lines("1 0 0 0\n2 0 20 20\n", "--swing 0.876").exit_code == 1
     expect check_lines("1 0 0 0\n2 0 20 20\n", "--swing 0.877").exit_code == 0
+  })
+}
+
+test "a jump is repaired in the file's order, and the result passes the check" with scenarios {
+  with_tool(() => {
+    lines = "1001 0.000 177.000 0.000\n1002 0.000 179.000 0.000\n"
+      + "1003 0.000 -179.000 0.000\n1004 0.000 -177.000 0.000\n"
+    input = "camera-move 1\norder zxy\n{lines}"
+    write_file("any.move", input.replace("\n", "\r\n"))
+    stdout = """
+      before: axis order zxy, 1 jump, 0 swings
+      4 frames, axis order zxy
+      worst error on a frame: 0.000° (tolerance 0.010°)
+      worst error found between frames: 0.000° (swing limit 0.100°)
+      0 swings
+
+      """
+    expect run_command("any.move --out new.move") == CommandResult { stdout }
+    expect read_file("new.move") == input.replace("-179", "181").replace("-177", "183")
+    expect run_command("new.move --check")
+      == CommandResult { stdout: "4 frames, axis order zxy\n0 jumps, 0 swings\n" }
+  })
+}
+
+test "swings are repaired by another order that's permitted" with scenarios {
+  with_tool(() => {
+    input = """
+      camera-move 1
+      order zyx
+      1 49.107 48.590 -40.893
+      2 59.358 54.469 -53.948
+      3 73.260 58.525 -70.575
+      4 90.000 60.000 -90.000
+
+      """
+    write_file("any.move", input)
+    stdout = """
+      before: axis order zyx, 0 jumps, 3 swings
+      4 frames, axis order zxy
+      worst error on a frame: 0.001° (tolerance 0.010°)
+      worst error found between frames: 0.001° (swing limit 0.100°)
+      0 swings
+
+      """
+    expect run_command("any.move --out new.move --order zyx --order zxy")
+      == CommandResult { stdout }
+  })
+}
+
+test "a file with nothing to repair is copied" with scenarios {
+  with_tool(() => {
+    lines = "1 0.000 0.000 376.200\n2 0.000 0.000 556.200\n5 0.000 0.000 560.000\n"
+    write_file("any.move", "camera-move 1\norder yxz\n{lines}")
+    stdout = """
+      before: axis order yxz, 0 jumps, 0 swings
+      3 frames, axis order yxz
+      worst error on a frame: 0.000° (tolerance 0.010°)
+      worst error found between frames: 0.000° (swing limit 0.100°)
+      0 swings
+
+      """
+    expect run_command("any.move --out new.move") == CommandResult { stdout }
+    expect read_file("new.move") == read_file("any.move")
+  })
+}
+
+test "a swing that a repair leaves is flagged" with scenarios {
+  with_tool(() => {
+    stdout = """
+      before: axis order xyz, 1 jump, 1 swing
+      5 frames, axis order xyz
+      worst error on a frame: 0.000° (tolerance 0.010°)
+      worst error found between frames: 0.877° (swing limit 0.100°)
+      1 swing
+      swing: frames 3 to 4, 0.877°
+
+      """
+    expect run_command("old.move --out new.move --order xyz")
+      == CommandResult { exit_code: 1, stdout }
+    expect run_command("old.move --out new.move --order xyz --swing 1").stdout
+      .starts_with("before: axis order xyz, 1 jump, 0 swings\n")
   })
 }

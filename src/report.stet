@@ -57,6 +57,11 @@ pub fn describe_check(frame_count: Size, order: Order, findings: [Finding]) -> T
   text
 }
 
+// Returns the line that a repair's report begins with.
+pub fn describe_before(order: Order, findings: [Finding]) -> Text {
+  "before: axis order {order.name}, {counts(findings)}"
+}
+
 fn counts(findings: [Finding]) -> Text {
   jumps = findings.count(found => found.verdict is :jump)
   swings = findings.count(found => found.verdict is :swing(_))
