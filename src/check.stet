@@ -20,6 +20,16 @@ pub fn of_move(move: Move, shot: Shot, limit: SwingLimit) -> List<Finding> {
   of_keys(OldMove.read(move.file_text()), move.order, move.keys, shot, limit)
 }
 
+// Stops at the first swing.
+pub fn has_swings(move: Move, shot: Shot, limit: SwingLimit) -> Bool {
+  played = OldMove.read(move.file_text())
+  for at in 1..move.keys.size {
+    if judge(played, move.order, move.keys, shot, at, limit) is :swing(_) { return true }
+  }
+
+  false
+}
+
 // Returns a finding for each step. `order` and `keys` are what `played` holds.
 fn of_keys(
   played: OldMove,
@@ -28,30 +38,30 @@ fn of_keys(
   shot: Shot,
   limit: SwingLimit,
 ) -> List<Finding> {
-  require keys.size == shot.poses.size
-
   var findings = List<Finding>()
   for at in 1..keys.size {
-    (start, end) = (keys[at - 1], keys[at])
-    intended = Motion.between(shot.poses[at - 1].orientation, shot.poses[at].orientation)
-    verdict = judge(played, order, start, end, intended, limit)
-    findings.push(Finding { from: start.frame, to: end.frame, verdict })
+    verdict = judge(played, order, keys, shot, at, limit)
+    findings.push(Finding { from: keys[at - 1].frame, to: keys[at].frame, verdict })
   }
 
   findings
 }
 
+// Judges the step that ends at `keys[at]`.
 fn judge(
   played: OldMove,
   order: Order,
-  start: Key,
-  end: Key,
-  intended: Motion,
+  keys: [Key],
+  shot: Shot,
+  at: Size,
   limit: SwingLimit,
 ) -> Verdict {
-  claim (result is :jump) == not within_half_turn(end.angles, start.angles)
+  require 1 <= at < keys.size and keys.size == shot.poses.size
+  claim (result is :jump) == not within_half_turn(keys[at].angles, keys[at - 1].angles)
 
+  (start, end) = (keys[at - 1], keys[at])
   if start.angles.longest_step_to(end.angles) > half_turn { return :jump }
+  intended = Motion.between(shot.poses[at - 1].orientation, shot.poses[at].orientation)
   size = playback.swing_size(played, order, start, end, intended, limit) else return :smooth
   :swing(size)
 }

@@ -11,9 +11,8 @@ const precision = 0.0004
 pub data Sample { share: F64, gap: F64 }
 
 // Returns the sample at the peak. Each span of the step is halved until it can't hide anything
-// worse than what's been seen. A `floor` makes that much quicker, but a peak below it may be
-// missed.
-pub fn find(start: Angles, end: Angles, order: Order, intended: Turn, floor: F64 = 0.0) -> Sample {
+// worse than what's been seen.
+pub fn find(start: Angles, end: Angles, order: Order, intended: Turn) -> Sample {
   sweep = F64(start.distance_to(end)) + intended.degrees()
   first = sample_at(0.0, start, end, order, intended)
   last = sample_at(1.0, start, end, order, intended)
@@ -22,7 +21,7 @@ pub fn find(start: Angles, end: Angles, order: Order, intended: Turn, floor: F64
   var spans = Deque<(Sample, Sample)>()
   spans.push_back((first, last))
   while spans.pop_front() is some((left, right)) {
-    if ceiling(left, right, sweep) <= max(worst.gap, floor) + precision { continue }
+    if ceiling(left, right, sweep) <= worst.gap + precision { continue }
     middle = sample_at((left.share + right.share) / 2.0, start, end, order, intended)
     if middle.gap > worst.gap { worst = middle }
     spans.push_back((left, middle))
@@ -30,6 +29,25 @@ pub fn find(start: Angles, end: Angles, order: Order, intended: Turn, floor: F64
   }
 
   worst
+}
+
+// Returns true if a gap is wider than `limit`. Otherwise the peak is at most `precision` above it.
+// That's much quicker to settle than where the peak is.
+pub fn exceeds(start: Angles, end: Angles, order: Order, intended: Turn, limit: F64) -> Bool {
+  sweep = F64(start.distance_to(end)) + intended.degrees()
+  var spans: List<(Sample, Sample)> = [
+    (sample_at(0.0, start, end, order, intended), sample_at(1.0, start, end, order, intended)),
+  ]
+
+  while spans.pop() is some((left, right)) {
+    if max(left.gap, right.gap) > limit { return true }
+    if ceiling(left, right, sweep) <= limit + precision { continue }
+    middle = sample_at((left.share + right.share) / 2.0, start, end, order, intended)
+    spans.push((left, middle))
+    spans.push((middle, right))
+  }
+
+  false
 }
 
 fn sample_at(share: F64, start: Angles, end: Angles, order: Order, intended: Turn) -> Sample {

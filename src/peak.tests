@@ -25,6 +25,9 @@ fn expect_peak_is_found(start: Angles, end: Angles, order: Order) {
     // 499 is prime, so the search never looks at these shares itself.
     gaps = List.filled_by(500, at => sample_at(F64(at) / 499.0, start, end, order, turn).gap)
     expect gaps.all(gap => gap <= found.gap + 0.0004)
+
+    expect exceeds(start, end, order, turn, found.gap - 0.00041)
+    expect not exceeds(start, end, order, turn, found.gap + 0.00041)
   }
 }
 

@@ -204,9 +204,11 @@ pub fn swing_size(
   claim if result is some(size) { size > limit }
 
   // What this search can miss is too little to round to more than the limit.
-  floor = F64(limit)
-  rough = intended.deviation_by(turn => peak.find(start.angles, end.angles, order, turn, floor).gap)
-  if rough <= floor { return none }
+  if not intended.turns.all(
+    turn => peak.exceeds(start.angles, end.angles, order, turn, F64(limit))
+  ) {
+    return none
+  }
 
   estimate = intended.deviation_by(turn => estimate_step(order, start, end, turn))
   var size = angles.rounded(estimate - blend_error)

@@ -53,7 +53,7 @@ fn choose(file: MoveFile, before: [Finding], permitted: [Order], limits: Limits)
   // Rigs are set up for the file's order.
   if is_permitted {
     same_order = planner.plan(file.shot, [file.order], limits)
-    if is_clean(check.of_move(same_order, file.shot, limits.swing)) { return same_order }
+    if not check.has_swings(same_order, file.shot, limits.swing) { return same_order }
   }
 
   planned = planner.plan(file.shot, permitted, limits)
