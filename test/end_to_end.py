@@ -13,7 +13,7 @@ import unittest
 
 sys.dont_write_bytecode = True
 sys.path.insert(0, str(pathlib.Path(__file__).resolve().parent.parent / "legacy"))
-from camera_move import ORDERS, multiply, read_move, to_matrix, to_orientation
+from camera_move import ORDERS, multiply, read_move, to_matrix, to_orientation, write_move
 
 LONG_SHOT_FRAMES = int(os.environ.get("LONG_SHOT_FRAMES", 86_400))  # An hour, at 24 a second.
 
@@ -88,13 +88,36 @@ def tumble(count, seed, speed):
     return poses
 
 
+def jumps_in(text):
+    """Returns the frames after which a move file's angles change by more than half a turn."""
+    rows = [list(map(decimal.Decimal, line.split())) for line in text.splitlines()[2:]]
+    return [
+        int(before[0])
+        for before, after in zip(rows, rows[1:])
+        if max(abs(b - a) for a, b in zip(before[1:], after[1:])) > 180
+    ]
+
+
+def excess(swings):
+    """Returns how many thousandths of a degree the swings are over the default limit, in all."""
+    return sum(round(size * 1000) - 100 for size in swings.values())
+
+
+def shot_in(text):
+    move = read_move(text)
+    return {frame: move.orientation_at(frame) for frame in move.frames}
+
+
 class Command(unittest.TestCase):
     def write(self, poses, *options, tolerance=None):
         """Runs the command, checks the spec's rules, and returns the move and its swings by frame."""
         rows = [",".join(map(repr, (frame, *poses[frame]))) for frame in poses]
         random.Random(0).shuffle(rows)
         pathlib.Path("shot.csv").write_text("\n".join(["frame,qw,qx,qy,qz", *rows]))
-        command = [os.environ["PROGRAM"], "shot.csv", "--out", "shot.move", *options]
+        return self.write_from("shot.csv", poses, *options, tolerance=tolerance)
+
+    def write_from(self, given, poses, *options, tolerance=None):
+        command = [os.environ["PROGRAM"], given, "--out", "shot.move", *options]
         if tolerance:
             command += ["--tolerance", str(tolerance)]
         run = subprocess.run(command, capture_output=True, encoding="utf-8")
@@ -107,9 +130,7 @@ class Command(unittest.TestCase):
         self.assertEqual(move.frames, sorted(poses))
         for frame, angles in zip(move.frames, move.angles):
             self.assertLessEqual(degrees_off(angles, move.order, poses[frame]), tolerance or 0.01)
-        exact = [list(map(decimal.Decimal, line.split()[1:])) for line in text.splitlines()[2:]]
-        for before, after in zip(exact, exact[1:]):
-            self.assertLessEqual(max(abs(b - a) for a, b in zip(before, after)), 180)
+        self.assertEqual(jumps_in(text), [])
         return move, {int(frame): float(size) for frame, size in flagged}
 
     def check_swings(self, poses, order, limit=0.1, tolerance=None):
@@ -149,6 +170,48 @@ class Command(unittest.TestCase):
             limit, tolerance = [0.1, 0][seed % 2], [0.002, None, 2][seed % 3]
             self.check_swings(beside_the_pole(200, seed, order), order, limit, tolerance)
 
+    def check(self, text):
+        """Checks a move file, requires its jumps to be listed, and returns its swings by frame."""
+        pathlib.Path("old.move").write_text(text)
+        command = [os.environ["PROGRAM"], "old.move", "--check"]
+        run = subprocess.run(command, capture_output=True, encoding="utf-8")
+        jumps = re.findall(r"^jump: frames (\S+) to \S+$", run.stdout, re.MULTILINE)
+        swings = re.findall(r"^swing: frames (\S+) to \S+, (\S+)°$", run.stdout, re.MULTILINE)
+        self.assertEqual((run.stderr, run.returncode), ("", 1 if jumps or swings else 0))
+        self.assertEqual(list(map(int, jumps)), jumps_in(text))
+        return {int(frame): float(size) for frame, size in swings}
+
+    def repair(self, text, *options):
+        pathlib.Path("old.move").write_text(text)
+        move, swings = self.write_from("old.move", shot_in(text), *options)
+        self.assertEqual(pathlib.Path("old.move").read_text(), text)
+        return move, swings
+
+    def test_the_old_writers_files_are_checked_and_repaired(self):
+        for seed, order in enumerate(ORDERS):
+            poses = beside_the_pole(100, seed, order) if seed % 2 else tumble(100, seed, speed=12)
+            text = write_move(poses.items(), order)
+            old, poses, jumps = read_move(text), shot_in(text), jumps_in(text)
+            steps = list(zip(old.frames, old.frames[1:]))
+            self.assertTrue(jumps)
+            self.check_steps([s for s in steps if s[0] not in jumps], poses, old, self.check(text))
+            self.check_steps(steps, poses, *self.repair(text))
+
+    def test_a_file_without_jumps_is_never_made_worse(self):
+        for seed, order in enumerate(ORDERS):
+            self.write(beside_the_pole(20, seed, order), "--order", order, tolerance=2)
+            text = pathlib.Path("shot.move").read_text()
+            before = self.check(text)
+            for options in [[], ["--order", order]]:
+                move, swings = self.repair(text, *options)
+                if excess(swings) >= excess(before):
+                    self.assertEqual((vars(move), swings), (vars(read_move(text)), before))
+
+    def test_a_long_file_is_checked_and_repaired(self):
+        text = write_move(tumble(LONG_SHOT_FRAMES, seed=1, speed=2).items())
+        self.assertTrue(self.check(text))
+        self.repair(text)
+
     def test_the_shot_is_not_overwritten_under_another_name(self):
         shot, text = pathlib.Path("only.csv"), "frame,qw,qx,qy,qz\n1,1,0,0,0\n"
         shot.write_text(text)
@@ -169,6 +232,12 @@ class Command(unittest.TestCase):
         with open("/dev/full", "w") as full:
             run = subprocess.run(command, stdout=full, stderr=subprocess.PIPE, encoding="utf-8")
         self.assertEqual(run.stderr, "movewriter: the move was written, but its report was lost\n")
+        self.assertEqual(run.returncode, 1)
+
+        with open("/dev/full", "w") as full:
+            command = [os.environ["PROGRAM"], "whip.move", "--check"]
+            run = subprocess.run(command, stdout=full, stderr=subprocess.PIPE, encoding="utf-8")
+        self.assertEqual(run.stderr, "movewriter: the file was checked, but its report was lost\n")
         self.assertEqual(run.returncode, 1)
 
     def test_a_long_shot(self):
