@@ -7,7 +7,7 @@ import cli
 import io
 import system
 import ./angles { Order }
-import ./check
+import ./check { Finding }
 import ./move { Move, has_frames_of, never_jumps }
 import ./move_file { MoveFile }
 import ./planner
@@ -39,9 +39,39 @@ claim before io.save(_, contents, _) {
         and has_frames_of(move, shot)
         and never_jumps(move)
         and (options.orders.is_empty() or options.orders.has(move.order))
-        and playback.was_read_back(contents, move)
-        and playback.was_within_tolerance(contents, shot, options.tolerance)
     }
+  }
+}
+
+// The old reader found that move in it, and showed that shot within the tolerance.
+claim before io.save(_, contents, _) {
+  any playback.verify(_, move, shot, tolerance) returned _ {
+    playback.was_read_back(contents, move)
+      and playback.was_within_tolerance(contents, shot, tolerance)
+  }
+}
+
+// A repair never stops a turn that may have been keyed by hand, or makes a file worse.
+claim before io.save(_, contents, _) {
+  any cli.read<Options>(_, _, _, _, _) returned options {
+    every MoveFile.read(_) returned file {
+      any repair.of_file(_, _, _) returned repaired {
+        contents == repaired.move.file_text().bytes
+          and not repair.has_keyed_turn(file)
+          and was_checked(file, repaired.before, options)
+          and if repair.has_no_jumps(file)
+              and (options.orders.is_empty() or options.orders.has(file.order)) {
+                repair.is_no_worse(repaired.move, file, repaired.before, options.swing)
+              }
+      }
+    }
+  }
+}
+
+// These findings are what checking the file gave, with --swing as the limit.
+spec fn was_checked(file: MoveFile, findings: [Finding], options: Options) -> Bool {
+  check.covers(findings, file.keys) and any check.of_file(checked, limit) returned found {
+    identical(checked, file) and limit == options.swing and found == findings
   }
 }
 
@@ -49,11 +79,9 @@ claim before io.save(_, contents, _) {
 spec fn was_read(shot: Shot, options: Options) -> Bool {
   any io.read(path, _) returned input {
     identical(path, options.shot.path())
-      and if move_file.has_title(input) {
-        any MoveFile.read(given) returned file { given == input and identical(file.shot, shot) }
-      } else {
-        any Shot.from_csv(text) returned parsed { text.bytes == input and identical(parsed, shot) }
-      }
+      and (any Shot.from_csv(text) returned parsed {
+        text.bytes == input and identical(parsed, shot)
+      } or any MoveFile.read(given) returned file { given == input and identical(file.shot, shot) })
   }
 }
 
@@ -95,6 +123,24 @@ spec fn was_reported(options: Options, has_swings: Bool) -> Bool {
   }
 }
 
+// The file that the command line names was checked, and the report on it was printed. `has_faults`
+// says whether that lists a jump or a swing.
+spec fn was_check_reported(options: Options, has_faults: Bool) -> Bool {
+  any io.read(path, _) returned input {
+    any MoveFile.read(given) returned file {
+      any report.describe_check(frame_count, order, findings) returned text {
+        identical(path, options.shot.path())
+          and given == input
+          and frame_count == file.keys.size
+          and order == file.order
+          and was_checked(file, findings, options)
+          and has_faults == findings.any(found => found.verdict is not :smooth)
+          and Console.print(text) called
+      }
+    }
+  }
+}
+
 type Failure { message: Text }
 
 fn Options.refusal(self, reason: Str) -> Failure { Failure { message: "{@shot.text()}: {reason}" } }
@@ -128,6 +174,7 @@ fn write_move(options: Options, out: Path) -> Bool {
 // Returns true if the move has no swings. The report begins with `first_line`, if there is one.
 fn save_and_report(options: Options, out: Path, move: Move, shot: Shot, first_line: Str?) -> Bool {
   proved require has_frames_of(move, shot)
+  claim if succeeds { was_reported(options, not result) }
 
   text = move.file_text()
   played = playback.verify(text, move, shot, options.tolerance) catch e {
@@ -146,6 +193,8 @@ fn save_and_report(options: Options, out: Path, move: Move, shot: Shot, first_li
 
 // Returns true if the file has no jumps or swings.
 fn check_move(options: Options) -> Bool {
+  claim if succeeds { was_check_reported(options, not result) }
+
   input = io.read(options.shot.path())
   if not move_file.has_title(input) {
     fail options.refusal("--check needs a move file, whose first line is \"camera-move 1\"")
@@ -169,16 +218,24 @@ fn run(options: Options) -> Bool {
 }
 
 fn main() -> u8 {
-  // There's only one measurement of one move, so all of the claims are about the same ones.
+  // Only one input is read and one move verified, so all of the claims are about the same ones.
   claim playback.verify.calls.size <= 1 and io.save.calls.size <= 1
+  claim io.read.calls.size <= 1 and MoveFile.read.calls.size <= 1
 
-  // The code is 0 or 1 exactly when a move was saved. With --help, main doesn't return.
+  // The code is 0 or 1 exactly when a move was saved, or --check got as far as its report. With
+  // --help, main doesn't return.
   claim result <= 2
-  claim (result != 2) == (io.save returned _)
+  claim (result != 2) == (io.save returned _ or report.describe_check returned _)
 
-  // Then the report is printed, and the code is 1 exactly when a step is over --swing.
+  // Then the report is printed, and the code is 1 exactly when it lists a swing or a jump.
   claim if result != 2 {
-    any cli.read<Options>(_, _, _, _, _) returned options { was_reported(options, result == 1) }
+    any cli.read<Options>(_, _, _, _, _) returned options {
+      if options.check {
+        was_check_reported(options, result == 1)
+      } else {
+        io.save returned _ and was_reported(options, result == 1)
+      }
+    }
   }
 
   options = cli.read<Options>("movewriter") catch e { return cli.report(e) }

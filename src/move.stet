@@ -30,6 +30,9 @@ pub fn Move.new(shot: Shot, order: Order, chosen: [Angles]) -> Move {
   proved require chosen.size == shot.poses.size
   claim result.order == order and has_frames_of(result, shot)
   claim every at, key in result.keys { differ_by_whole_turns(key.angles, chosen[at]) }
+  claim if every at in 1..chosen.size { within_half_turn(chosen[at], chosen[at - 1]) } {
+    every at, key in result.keys { key.angles == chosen[at] }
+  }
 
   var keys = List<Key>()
   for at, pose in shot.poses {

@@ -2,6 +2,7 @@
 import ./angles { Angles, Degrees, Order }
 import ./move { Key }
 import ./old_module { OldKey, OldMove }
+import ./playback
 import ./shot { Frame, Pose, Shot, max_frame }
 
 const max_angle: Degrees = 1_000_000_000
@@ -18,6 +19,8 @@ pub type MoveFile {
   pub readonly keys: List<Key>,
   pub readonly shot: Shot,  // what the old reader shows on each frame
 }
+  claim @keys.size == @shot.poses.size
+  claim every at, key in @keys { key.frame == @shot.poses[at].frame }
 
 pub type MoveFileError = unreadable(Text) | bad_frame(line: Int) | bad_angle(line: Int)
 
@@ -38,6 +41,19 @@ pub fn has_title(input: [u8]) -> Bool {
 }
 
 pub fn MoveFile.read(input: [u8]) -> MoveFile {
+  // The order, frames and angles are the ones that the old reader found in the input.
+  claim if succeeds {
+    any OldMove.read(text) returned played {
+      text == input.utf8_lossy()
+        and any OldMove.order(asked) returned order {
+          identical(asked, played) and order == result.order.name
+        }
+        and any OldMove.keys(asked) returned keys {
+          identical(asked, played) and playback.are_keys_of(keys, result.order, result.keys)
+        }
+    }
+  }
+
   // The old reader refuses what replaces a byte that isn't UTF-8, and names its line.
   played = OldMove.read(input.utf8_lossy()) catch e {
     fail MoveFileError.unreadable(e.message.trim_prefix("ValueError: "))
@@ -68,6 +84,10 @@ fn exact(angle: F64) -> Degrees? {
 }
 
 fn shot_shown(played: OldMove, keys: [Key]) -> Shot {
+  require every at in 1..keys.size { keys[at - 1].frame < keys[at].frame }
+  claim result.poses.size == keys.size
+  claim every at, key in keys { key.frame == result.poses[at].frame }
+
   seen = played.orientations_at(keys.map(key => F64(key.frame)))
   poses = List.filled_by(keys.size, at => Pose { frame: keys[at].frame, orientation: seen[at] })
   Shot.new(poses) catch _ { panic("the old reader requires one or more rising frames") }

@@ -59,17 +59,17 @@ pub spec fn was_read_back(text: [u8], move: Move) -> Bool {
         identical(asked, played) and order == move.order.name
       }
       and any OldMove.keys(asked) returned keys {
-        identical(asked, played) and are_keys_of(keys, move)
+        identical(asked, played) and are_keys_of(keys, move.order, move.keys)
       }
   }
 }
 
-spec fn are_keys_of(keys: [OldKey], move: Move) -> Bool {
-  keys.size == move.keys.size and every at, key in move.keys {
+pub spec fn are_keys_of(keys: [OldKey], order: Order, stored: [Key]) -> Bool {
+  keys.size == stored.size and every at, key in stored {
     keys[at].frame == key.frame
-      and keys[at].x == F64(key.angles.about('x', move.order))
-      and keys[at].y == F64(key.angles.about('y', move.order))
-      and keys[at].z == F64(key.angles.about('z', move.order))
+      and keys[at].x == F64(key.angles.about('x', order))
+      and keys[at].y == F64(key.angles.about('y', order))
+      and keys[at].z == F64(key.angles.about('z', order))
   }
 }
 

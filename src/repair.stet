@@ -1,10 +1,10 @@
 // Chooses the move to write in place of a move file that already exists.
-import ./angles { Degrees, Order, half_turn }
-import ./check { Finding, excess, is_clean }
-import ./move { Key, Move }
+import ./angles { Degrees, Order, half_turn, within_half_turn }
+import ./check { Finding, excess, is_clean, total_beyond }
+import ./move { Key, Move, has_frames_of }
 import ./move_file { MoveFile }
 import ./planner
-import ./playback { Limits }
+import ./playback { Limits, SwingLimit }
 import ./shot { Frame }
 
 // `before` is what checking the file found.
@@ -19,8 +19,60 @@ pub KeyedTurn is Shown {
   }
 }
 
+// An angle jumps across skipped frame numbers, and is beyond half a turn at one end or both.
+pub spec fn has_keyed_turn(file: MoveFile) -> Bool {
+  any at in 1..file.keys.size { is_keyed_turn(file.keys[at - 1], file.keys[at], file.order) }
+}
+
+spec fn is_keyed_turn(start: Key, end: Key, order: Order) -> Bool {
+  end.frame > start.frame + 1 and any axis in "xyz".bytes {
+    (from, to) = (start.angles.about(axis, order).units, end.angles.about(axis, order).units)
+    not (-180_000 <= to - from <= 180_000)
+      and not (-180_000 <= from <= 180_000 and -180_000 <= to <= 180_000)
+  }
+}
+
+pub spec fn has_no_jumps(file: MoveFile) -> Bool {
+  every at in 1..file.keys.size {
+    within_half_turn(file.keys[at].angles, file.keys[at - 1].angles)
+  }
+}
+
+// The move is the file's own. Or else the file swings, and the move was found to have no swings, or
+// to stray strictly less beyond the limit. `before` is what checking the file found.
+pub spec fn is_no_worse(move: Move, file: MoveFile, before: [Finding], limit: SwingLimit) -> Bool {
+  if move.order == file.order and move.keys == file.keys {
+    true
+  } else {
+    before.any(found => found.verdict is :swing(_))
+      and (any check.has_swings(checked, shot, given) returned false {
+        checked == move and identical(shot, file.shot) and given == limit
+      }
+        or any check.of_move(checked, shot, given) returned after {
+          checked == move
+            and identical(shot, file.shot)
+            and given == limit
+            and total_beyond(after, limit) < total_beyond(before, limit)
+        })
+  }
+}
+
 pub fn of_file(file: MoveFile, permitted: [Order], limits: Limits) -> Repair {
   require permitted.size > 0
+  claim (fails KeyedTurn) == has_keyed_turn(file)
+  claim if succeeds {
+    permitted.has(result.move.order) and has_frames_of(result.move, file.shot)
+  }
+
+  claim if succeeds {
+    any check.of_file(checked, limit) returned before {
+      identical(checked, file) and limit == limits.swing and before == result.before
+    }
+  }
+
+  claim if succeeds and permitted.has(file.order) and has_no_jumps(file) {
+    is_no_worse(result.move, file, result.before, limits.swing)
+  }
 
   for at in 1..file.keys.size {
     (start, end) = (file.keys[at - 1], file.keys[at])
@@ -44,6 +96,15 @@ fn winds(from: Degrees, to: Degrees) -> Bool {
 }
 
 fn choose(file: MoveFile, before: [Finding], permitted: [Order], limits: Limits) -> Move {
+  proved require check.covers(before, file.keys)
+  claim if succeeds {
+    permitted.has(result.order) and has_frames_of(result, file.shot)
+  }
+
+  claim if succeeds and permitted.has(file.order) and has_no_jumps(file) {
+    is_no_worse(result, file, before, limits.swing)
+  }
+
   is_permitted = permitted.has(file.order)
   may_stay = is_permitted and not before.any(found => found.verdict is :jump)
 
@@ -63,5 +124,8 @@ fn choose(file: MoveFile, before: [Finding], permitted: [Order], limits: Limits)
 }
 
 fn unchanged(file: MoveFile) -> Move {
+  claim result.order == file.order and has_frames_of(result, file.shot)
+  claim if has_no_jumps(file) { result.keys == file.keys }
+
   Move.new(file.shot, file.order, file.keys.map(key => key.angles))
 }

@@ -45,8 +45,25 @@ fn title(frame_count: Size, order: Order) -> Text {
 
 // Returns the report of --check, without its last newline.
 pub fn describe_check(frame_count: Size, order: Order, findings: [Finding]) -> Text {
-  var text = "{title(frame_count, order)}\n{counts(findings)}"
-  for found in findings {
+  // It ends with a line for each jump and swing, in turn, and for no other step.
+  claim result.bytes
+    == check_summary(frame_count, order, findings).bytes
+      + findings.flat_map(found => line_for(found))
+
+  check_summary(frame_count, order, findings) + list_findings(findings)
+}
+
+fn check_summary(frame_count: Size, order: Order, findings: [Finding]) -> Text {
+  "{title(frame_count, order)}\n{counts(findings)}"
+}
+
+fn list_findings(findings: [Finding]) -> Text {
+  claim result.bytes == findings.flat_map(found => line_for(found))
+
+  var text = ""
+  for at, found in findings {
+    invariant text.bytes == findings[..at].flat_map(done => line_for(done))
+
     match found.verdict {
       :smooth => {}
       :jump => text.add("\njump: frames {found.from} to {found.to}")
@@ -55,6 +72,14 @@ pub fn describe_check(frame_count: Size, order: Order, findings: [Finding]) -> T
   }
 
   text
+}
+
+spec fn line_for(found: Finding) -> [u8] {
+  match found.verdict {
+    :smooth => []
+    :jump => "\njump: frames {found.from} to {found.to}".bytes
+    :swing(size) => "\nswing: frames {found.from} to {found.to}, {size}°".bytes
+  }
 }
 
 // Returns the line that a repair's report begins with.
