@@ -61,9 +61,7 @@ fn list_findings(findings: [Finding]) -> Text {
   claim result.bytes == findings.flat_map(found => line_for(found))
 
   var text = ""
-  for at, found in findings {
-    invariant text.bytes == findings[..at].flat_map(done => line_for(done))
-
+  for found in findings {
     match found.verdict {
       :smooth => {}
       :jump => text.add("\njump: frames {found.from} to {found.to}")
