@@ -5,7 +5,8 @@ A move file holds three rounded angles for each frame, and its reader blends the
 The old Python writer converts each frame by itself, so a pan from 179° to 181° is stored as 179 and
 -179, and the motion blur shows a full spin. This command replaces that writer. It chooses one axis
 order, and among each frame's equivalent angles, across the whole shot. Then it plays the result
-through the old Python reader, and flags any swing that's left.
+through the old Python reader, and flags any swing that's left. It also checks and repairs move files
+that already exist.
 
 ## Running it
 Build it with `stet build`, which needs Python 3.11 or later and a C compiler. That writes tmp/main,
@@ -41,7 +42,8 @@ To mend a swing, permit more orders, or give the shot more frames there.
 
 | Option | Meaning | Default |
 |-|-|-|
-| `--out MOVE` | The move file to write | Required |
+| `--out MOVE` | The move file to write | Required, unless checking |
+| `--check` | Lists a move file's jumps and swings, and writes nothing | |
 | `--order ORDER` | Permits xyz, xzy, yxz, yzx, zxy or zyx. Repeat it to permit several | All six |
 | `--tolerance DEGREES` | How far off the camera may be on a frame, from 0.002 | 0.01 |
 | `--swing DEGREES` | How far it may stray from the intended motion without being flagged | 0.1 |
@@ -49,7 +51,11 @@ To mend a swing, permit more orders, or give the shot more frames there.
 It exits with 0 if it wrote a move with no swings, 1 if it wrote one with swings, and 2 for an error.
 
 **A shot** is a CSV file with a frame number and a quaternion on each row, in the columns `frame`,
-`qw`, `qx`, `qy` and `qz`. Rows may come in any order, and other columns are ignored.
+`qw`, `qx`, `qy` and `qz`. Rows may come in any order, and other columns are ignored. An input
+whose first line is `camera-move 1` is a move file instead, and gets repaired.
+
+**An input that was cut short may go unnoticed.** If a CSV or move file ends after a whole line, or
+inside a line's last number, it's read as it stands, with frames missing or its last frame wrong.
 
 **A move file** is described in legacy/camera_move.py, which has the old writer and reader.
 
@@ -58,25 +64,76 @@ The old reader is compared with it at the point where it strays farthest, which 
 within 0.001°, and also at both frames and each eighth of the way.
 
 An hour of film takes about 10 seconds, or up to 30 if the camera whips through nearly half a turn
-on every frame. A million frames take 100 seconds and 300 MB.
+on every frame. A million frames take 100 seconds and 700 MB, counting Python's.
+
+## Checking and repairing a move file
+The file has to be one that the old reader accepts. Its frame numbers have to be within 10^14 of
+zero, and its angles whole thousandths within 10^9 of zero. Its shot is the orientation that the old
+reader shows on each frame.
+
+    $ tmp/main old.move --check
+    5 frames, axis order xyz
+    1 jump, 1 swing
+    jump: frames 2 to 3
+    swing: frames 3 to 4, 0.877°
+
+A **jump** is a step on which a stored angle changes by more than 180°. Any other step is measured,
+and may be a swing. Checking exits with 0 if it finds neither, 1 if it finds either, and 2 for an
+error, such as `--out` or a CSV shot. `--swing` applies, but `--order` and `--tolerance` don't.
+
+    $ tmp/main old.move --out new.move --order xyz
+    before: axis order xyz, 1 jump, 1 swing
+    5 frames, axis order xyz
+    worst error on a frame: 0.000° (tolerance 0.010°)
+    worst error found between frames: 0.877° (swing limit 0.100°)
+    1 swing
+    swing: frames 3 to 4, 0.877°
+
+A repair has the same options and exit codes as any other write, and never overwrites its input.
+- It keeps the file's axis order if that's permitted, and the move planned in it has no swings.
+  Otherwise it chooses as for a CSV shot. To be sure of keeping the order, name it with `--order`.
+- If the file has no jumps and its order is permitted, its own order and angles are written, unless
+  the planned move strays strictly less beyond the swing limit, added up over the shot.
+
+**Repair can stop a turn that was keyed by hand,** since it takes every step the shorter way round.
+If an angle jumps across skipped frame numbers, and is beyond ±180° at either end, as with 0 on
+frame 1001 and 360 on frame 1101, it writes nothing and exits with 2. Every other jump is taken as an
+accident, even one from -180 to 180 across a hundred frames, or from 0 to 360 on consecutive ones.
+To keep such a turn, key it in steps of less than 180°.
+
+An hour of film takes a second or two to check, and about as long to repair as to write. Repair can
+take half as long again if every step swings, and longer still for a fast spin with `--swing 0`. A
+million frames take 1.2 GB.
 
 ## How sure it is
 **Proved, of any file that the command saves**
-- It has the frame number of each row of the shot exactly once, and no others.
+- It has the frame number of each row of the shot, or each line of the repaired file, exactly once,
+  and no others.
 - None of its angles jumps by more than half a turn between neighboring frames.
 - It names one axis order, which is among those that `--order` gave, if it gave any.
 - It passed both of the checks below, against that shot and `--tolerance`. Neither can be skipped.
 - It's saved to `--out`, and only after the system has said that this isn't the shot. No other file
-  is written.
+  is written, and none at all with `--check`.
 
-**Proved, of the report and the exit code**
+**Proved, of checking and repairing**
+- Checking lists every jump, and calls no other step one. Every other step gets a measurement against
+  `--swing`, and those found to be swings are listed with the jumps, in frame order. It returns 1 if
+  it lists any, and 0 if it lists none. What the measurement comes to is only tested.
+- Nothing is saved for a file with a turn that may have been keyed by hand, and no other file is
+  refused for that reason.
+- If a file has no jumps, its order is permitted and checking finds no swings, its own order and
+  angles are saved. If checking finds swings, any other move that's saved was measured to have none,
+  or to stray strictly less beyond the limit in total.
+
+**Proved, of the report and the exit code of a write or a repair**
 - Every two neighboring frames get a measurement. The report lists each one that's over `--swing`,
   and no other. What the measurement comes to is only tested.
 - The command returns 1 if the save succeeded and a swing is listed, 0 if it succeeded and none is,
   and otherwise 2. That leaves out `--help`, a crash and output that can't be written.
 
-These proofs start from the rows and options that Stet's libraries have parsed, and end at the text
-that's handed over to be saved or printed. They don't say that a valid shot is accepted.
+These proofs start from the rows and options that Stet's libraries have parsed, or the frames and
+angles that the old reader found, and end at the text that's handed over to be saved or printed. They
+don't say that a valid shot is accepted.
 
 **Checked on every run, before anything is saved**
 - The old reader finds exactly the planned order, frames and angles in the file's text.
@@ -87,8 +144,13 @@ that's handed over to be saved or printed. They don't say that a valid shot is a
 - That a measurement is within 0.001° of the worst that the old reader strays. The search rests on
   a bound that's argued in src/peak.stet, and not proved. Separate Python checks the built command
   on tumbles, on steps of any size and beside gimbal lock.
+- That checking, and a repair's comparisons, give a step the size that a write's report would. For
+  speed they blend the angles themselves, and only ask the old reader where that could change the
+  last digit. The move that's saved is always played through the old reader in full.
+- Telling a move file from CSV, its limits, and taking its shot from the old reader.
+- That a repair keeps the file's order when it can, and uses a better move when it has planned one.
 - Parsing the CSV and the options, all the trigonometry (which the tolerance check uses too), the
-  Python, and the report's first four lines.
+  Python, and each report's lines above its list.
 - That the chosen angles are smooth. Of the moves that the planner tries, it picks one with no swings
   if there is one. At gimbal lock it tries only a few of the endless choices, so it can flag a swing
   that another would just have avoided. Within 15° of the pole, a test finds one of those few within
