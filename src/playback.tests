@@ -1,4 +1,3 @@
-import arrays
 import ./angles { Angles }
 import ./move_file { MoveFile }
 import ./samples { about_y, about_z, old_writers_file, shot_of, xyz }
@@ -117,7 +116,8 @@ type Turns = Int where -2_777_776 <= it <= 2_777_776  // That reaches almost 10^
 data AnyStep { order: Order, end: Frame, length: u8, start: [(Turns, Stride); 3], by: [Stride; 3] }
 
 fn AnyStep.file(self) -> MoveFile {
-  [x, y, z] = arrays.map(@start, ((turns, rest)) => Degrees(turns * 360) + rest)
+  [x, y, z] =
+    @start.map(((turns, rest)) => Degrees(turns * 360) + rest) else panic("there are three")
   from = if @end > 0 { @end - 1 - @length } else { @end }
   lines = "{from} {x} {y} {z}\n{from + 1 + @length} {x + @by[0]} {y + @by[1]} {z + @by[2]}\n"
   MoveFile.read("camera-move 1\norder {@order.name}\n{lines}")
