@@ -1,8 +1,11 @@
 # Notes
 
 ## Open questions about the spec
-- **Is `0.10000000000000001` a whole number of thousandths?** It's taken to be, since the old reader
-  can't tell it from 0.1. An angle is judged by the number that the old reader makes of it.
+- **Should `--places` widen the default tolerance?** It doesn't. If rounding takes a frame outside
+  the tolerance, rule 2 wins and nothing is written. So most shots need a wider `--tolerance` with
+  `--places 1` or `0`, and some do with `2`.
+- **What if rounding halves away from zero would make a jump?** -0.5 and 179.5 would become -1 and
+  180, which are 181° apart. Rule 3 wins, and the later half goes the other way, here to 179.
 
 ## Rules that must always hold
 1. Every frame number in my shot is in the move file exactly once, and no other is.
@@ -16,6 +19,9 @@
    no more beyond the swing limit in total. If it also has no swings, its order and angles come back
    unchanged.
 9. Checking tells me of every jump and swing, and changes no file.
+10. Every angle in the file has the number of places that I asked for. Rules 1 to 6, and the report's
+    figures, are about the file as it's written.
+11. Without `--places`, every file and report is as it was before that option, and comes as quickly.
 
 ## Other rules
 - The tolerance is 0.01° unless `--tolerance` gives another. It's measured as the one turn that takes
@@ -51,11 +57,22 @@
 - A planned move's first frame has the usual angles, with the middle turn within 90° and the others
   within 180°, unless it's at gimbal lock.
 
+### Fewer places
+- `--places` has no say in which move is chosen. Its three-place angles are then rounded, so 0.4996
+  becomes 0.500 and then 1. Zero never has a minus sign.
+- A half goes away from zero, unless that would put it more than 180° from the angle that's written
+  on the frame before. That only happens on a step of exactly 180°.
+- If rounding takes a frame outside the tolerance, the command exits with 2 and names the first such
+  frame. It doesn't look for another move that would have fitted.
+- `--places` is refused with a move file as input, even `--places 3`, and even with `--check`.
+
 ### Move files as input
 - An input is a move file if its first line is `camera-move 1`. Lines end, and are counted, as they
   are for the old reader. So a file that begins with a byte-order mark is taken for CSV.
 - A move file is refused if the old reader refuses it, a frame number is beyond 10^14, or an angle
   isn't a whole number of thousandths within 10^9° of zero. One line at fault is named, if any is.
+- An angle in a move file is judged by the number that the old reader makes of it. So
+  `0.10000000000000001` counts as 0.1.
 - A step is a jump if a stored angle changes by more than 180°. A jump is never also a swing.
 - `--check` is refused with `--out` or a CSV shot. It ignores `--order` and `--tolerance`, though
   their values still have to be valid. If its report can't be printed, standard error says so.
