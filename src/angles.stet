@@ -4,6 +4,10 @@ import ./orientation { Orientation }
 
 pub type Degrees = Decimal(3)
 
+// How many digits a file has after each angle's point.
+pub type Places = Int where 0 <= it <= 3
+pub const all_places: Places = 3
+
 pub const quarter_turn: Degrees = 90
 pub const half_turn: Degrees = 180
 pub const full_turn: Degrees = 360
@@ -167,6 +171,39 @@ fn unwrap(angle: Degrees, previous: Degrees) -> Degrees {
   if step > half_turn { return previous + step - full_turn }
   if step < -half_turn { return previous + step + full_turn }
   previous + step
+}
+
+// Rounds each angle, with halves going away from zero. But that would take -0.5 and 179.5 to -1 and
+// 180, so a half goes the other way if it would jump from `previous`, which is already rounded.
+pub fn Angles.to_places(self, places: Places, previous: Angles?) -> Angles {
+  Angles {
+    first: round_after(@first, previous?.first, places),
+    middle: round_after(@middle, previous?.middle, places),
+    last: round_after(@last, previous?.last, places),
+  }
+}
+
+fn round_after(angle: Degrees, previous: Degrees?, places: Places) -> Degrees {
+  away = round(angle, places, :half_up)
+  would_jump = previous is some(before) and (away - before).abs() > half_turn
+  if would_jump { round(angle, places, :half_down) } else { away }
+}
+
+fn round(angle: Degrees, places: Places, rounding: Round) -> Degrees {
+  angle.round(places, rounding) else panic("an angle is far from a Decimal's limits")
+}
+
+type Tenths = Decimal(1)
+type Hundredths = Decimal(2)
+
+// Returns the text of an angle that has been rounded to `places`.
+pub fn text_of(angle: Degrees, places: Places) -> Text {
+  match places {
+    0 => "{angle.units / 1000}"
+    1 => "{Tenths.units(angle.units / 100)}"
+    2 => "{Hundredths.units(angle.units / 10)}"
+    else => "{angle}"
+  }
 }
 
 // These two count in thousandths of a degree, and share no constant with the code.

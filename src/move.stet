@@ -1,10 +1,16 @@
 // A move is the command's output: one axis order, and three angles for each frame.
-import ./angles { Angles, Order, differ_by_whole_turns, within_half_turn }
+import ./angles {
+  Angles, Order, Places, all_places, differ_by_whole_turns, text_of, within_half_turn,
+}
 import ./shot { Frame, Shot }
 
 pub data Key { frame: Frame, angles: Angles }
 
-pub type Move { pub readonly order: Order, pub readonly keys: List<Key> }
+pub type Move {
+  pub readonly order: Order,
+  pub readonly places: Places,
+  pub readonly keys: List<Key>,
+}
   // No stored angle jumps by more than half a turn between neighboring frames.
   claim every at in 1..@keys.size { within_half_turn(@keys[at].angles, @keys[at - 1].angles) }
 
@@ -45,27 +51,38 @@ pub fn Move.new(shot: Shot, order: Order, chosen: [Angles]) -> Move {
     keys.push(Key { frame: pose.frame, angles: stored })
   }
 
-  Move { order, keys }
+  Move { order, places: all_places, keys }
+}
+
+// Returns the same move, with its angles rounded.
+pub fn Move.to_places(self, places: Places) -> Move {
+  var keys = List<Key>()
+  for key in @keys {
+    keys.push(Key { frame: key.frame, angles: key.angles.to_places(places, keys.last()?.angles) })
+  }
+
+  Move { order: @order, places, keys }
 }
 
 // Returns the file's text, in the format that legacy/camera_move.py describes.
 pub fn Move.file_text(self) -> Text {
   // The file names one order, and then has a line for each key, in turn, and nothing else.
   claim result.bytes
-    == "camera-move 1\norder {@order.name}\n".bytes + @keys.flat_map(key => line_of(key, @order))
+    == "camera-move 1\norder {@order.name}\n".bytes
+      + @keys.flat_map(key => line_of(key, @order, @places))
 
   var text = "camera-move 1\norder {@order.name}\n"
   for key in @keys {
     [x, y, z] = key.angles.columns(@order)
-    text.add("{key.frame} {x} {y} {z}\n")
+    text.add("{key.frame} {text_of(x, @places)} {text_of(y, @places)} {text_of(z, @places)}\n")
   }
 
   text
 }
 
-spec fn line_of(key: Key, order: Order) -> [u8] {
-  x = key.angles.about('x', order)
-  y = key.angles.about('y', order)
-  z = key.angles.about('z', order)
+spec fn line_of(key: Key, order: Order, places: Places) -> [u8] {
+  x = text_of(key.angles.about('x', order), places)
+  y = text_of(key.angles.about('y', order), places)
+  z = text_of(key.angles.about('z', order), places)
   "{key.frame} {x} {y} {z}\n".bytes
 }
