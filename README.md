@@ -47,6 +47,7 @@ To mend a swing, permit more orders, or give the shot more frames there.
 | `--order ORDER` | Permits xyz, xzy, yxz, yzx, zxy or zyx. Repeat it to permit several | All six |
 | `--tolerance DEGREES` | How far off the camera may be on a frame, from 0.002 | 0.01 |
 | `--swing DEGREES` | How far it may stray from the intended motion without being flagged | 0.1 |
+| `--places N` | Writes a CSV shot's angles with 0, 1, 2 or 3 decimal places | 3 |
 
 It exits with 0 if it wrote a move with no swings, 1 if it wrote one with swings, and 2 for an error.
 
@@ -65,6 +66,23 @@ within 0.001°, and also at both frames and each eighth of the way.
 
 An hour of film takes about 10 seconds, or up to 30 if the camera whips through nearly half a turn
 on every frame. A million frames take 100 seconds and 700 MB, counting Python's.
+
+## Writing fewer places
+For a rig that takes only hundredths, tenths or whole degrees, give `--places 2`, `1` or `0`. The
+move is chosen as usual, and then each angle is rounded, with halves going away from zero. So -10.125
+becomes -10.13, -10.1 or -10. The report keeps its three places, and describes the file as written.
+The option is refused if the input is a move file.
+
+**The tolerance still applies.** If rounding takes a frame outside it, nothing is written and the
+exit code is 2. Rounding can turn the camera by up to 0.015° with two places, 0.15° with one and 1.5°
+with none, so most shots need a wider `--tolerance`, such as 0.02, 0.2 or 2. A frame that's within
+the tolerance of gimbal lock may be moved onto it before it's rounded, and can then still be refused.
+
+Rounding counts toward a swing too, so with one place or none you may want a wider `--swing`. A later
+`--check` can give other sizes, since it takes the rounded angles for the shot.
+
+**Rounding never makes a jump.** On a step of exactly 180°, as from -0.5 to 179.5, the later half goes
+toward zero if it has to, giving -1 and 179.
 
 ## Checking and repairing a move file
 The file has to be one that the old reader accepts. Its frame numbers have to be within 10^14 of
@@ -89,7 +107,8 @@ error, such as `--out` or a CSV shot. `--swing` applies, but `--order` and `--to
     1 swing
     swing: frames 3 to 4, 0.877°
 
-A repair has the same options and exit codes as any other write, and never overwrites its input.
+A repair has the same exit codes as any other write, and the same options apart from `--places`. It
+never overwrites its input.
 - It keeps the file's axis order if that's permitted, and the move planned in it has no swings.
   Otherwise it chooses as for a CSV shot. To be sure of keeping the order, name it with `--order`.
 - If the file has no jumps and its order is permitted, its own order and angles are written, unless

@@ -6,12 +6,12 @@
 import cli
 import io
 import system
-import ./angles { Order }
+import ./angles { Order, Places, all_places }
 import ./check { Finding }
 import ./move { Move, has_frames_of, never_jumps }
 import ./move_file { MoveFile }
 import ./planner
-import ./playback { Limits, SwingLimit, Tolerance }
+import ./playback { Limits, Mismatch, SwingLimit, Tolerance }
 import ./repair
 import ./report
 import ./shot { Shot }
@@ -95,16 +95,19 @@ data Options {
   orders: List<Order>,  // permit just this axis order, and not all six
   tolerance: Tolerance = playback.default_tolerance,  // how far off the camera may be on a frame
   swing: SwingLimit = playback.default_swing_limit,  // flag more than this between frames
+  places: Places?,  // round a CSV shot's angles to N decimal places, and not 3
 }
   where check or out is not none, "--out is needed",
-    not check or out is none, "--check writes nothing, so it takes no --out"
+    not check or out is none, "--check writes nothing, so it takes no --out",
+    not check or places is none, "--check writes nothing, so it takes no --places"
 
 Options is cli.Cli {
   shot as "SHOT",
   out as "-o --out MOVE",
   orders as "--order ORDER",
   tolerance as "--tolerance DEGREES",
-  swing as "--swing DEGREES"
+  swing as "--swing DEGREES",
+  places as "--places N"
 }
 
 fn Options.limits(self) -> Limits { Limits { tolerance: @tolerance, swing: @swing } }
@@ -156,6 +159,10 @@ fn write_move(options: Options, out: Path) -> Bool {
   input = io.read(options.shot.path())
   permitted: [Order] = if options.orders.is_empty() { Order.all } else { options.orders }
   if move_file.has_title(input) {
+    if options.places is not none {
+      fail options.refusal("--places is for CSV shots, and this is a move file")
+    }
+
     file = MoveFile.read(input) catch e { fail options.refusal("{e}") }
     repaired = repair.of_file(file, permitted, options.limits()) catch e {
       fail options.refusal("nothing was written, because {e}")
@@ -167,7 +174,8 @@ fn write_move(options: Options, out: Path) -> Bool {
 
   text = input.utf8() else fail io.error(options.shot.path(), :not_utf8)
   original = Shot.from_csv(text) catch e { fail options.refusal("{e}") }
-  planned = planner.plan(original, permitted, options.limits())
+  var planned = planner.plan(original, permitted, options.limits())
+  if options.places is some(places) { planned = planned.to_places(places) }
   save_and_report(options, out, planned, original, none)
 }
 
@@ -178,7 +186,9 @@ fn save_and_report(options: Options, out: Path, move: Move, shot: Shot, first_li
 
   text = move.file_text()
   played = playback.verify(text, move, shot, options.tolerance) catch e {
-    fail Failure { message: "nothing was written, because {e}" }
+    may_be_rounding = e is Mismatch(:out_of_tolerance(_)) and move.places < all_places
+    advice = if may_be_rounding { " (give more --places, or a wider --tolerance)" } else { "" }
+    fail Failure { message: "nothing was written, because {e}{advice}" }
   }
 
   io.save(out, text)

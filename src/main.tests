@@ -109,6 +109,7 @@ test "only a permitted order is used" with scenarios {
 }
 
 const keyed_turn = "frames 1001 to 1101 may be a turn that was keyed by hand"
+const csv_only = "--places is for CSV shots, and this is a move file"
 const bad_angle = "an angle has to be a whole number of thousandths, within 10^9 of zero"
 
 test "a refused run says why, and changes no file" with scenarios {
@@ -126,6 +127,12 @@ test "a refused run says why, and changes no file" with scenarios {
     ("old.move -o ./old.move", "--out would overwrite the shot"),
     ("table.move -o out.move", "table.move: nothing was written, because {keyed_turn}"),
     ("latin.csv -o out.move", `"latin.csv": it isn't UTF-8 text`),
+    ("pan.csv -o out.move --places 4", "--places must be 0 to 3 (see --help)"),
+    ("pan.csv -o out.move --places -1", "--places must be 0 to 3 (see --help)"),
+    ("pan.csv -o out.move --places 1.5", "--places has to be an integer (see --help)"),
+    ("old.move -o out.move --places 2", "old.move: {csv_only}"),
+    ("old.move -o out.move --places 3", "old.move: {csv_only}"),
+    ("old.move --check --places 3", "--check writes nothing, so it takes no --places (see --help)"),
   )
 
   with_tool(() => {
@@ -342,5 +349,151 @@ test "a swing that a repair leaves is flagged" with scenarios {
       == CommandResult { exit_code: 1, stdout }
     expect run_command("old.move --out new.move --order xyz --swing 1").stdout
       .starts_with("before: axis order xyz, 1 jump, 0 swings\n")
+  })
+}
+
+// Writes new.move from a shot with these rows.
+fn write_rows(rows: Str, options: Str) -> CommandResult {
+  write_file("any.csv", "frame,qw,qx,qy,qz\n{rows}")
+  run_command("any.csv --out new.move {options}")
+}
+
+fn expect_lines(lines: Str) {
+  expect read_file("new.move") == "camera-move 1\norder xyz\n{lines}"
+}
+
+const slow_pan = """
+  1001,0.025103923764,0,0,0.999684846845
+  1002,0.004747277734,0,0,0.999988731614
+  1003,-0.015611335973,0,0,0.999878135669
+  """
+
+test "with two places, the report describes the rounded file, which passes the check"
+    with scenarios {
+  with_tool(() => {
+    stdout = """
+      3 frames, axis order xyz
+      worst error on a frame: 0.004° (tolerance 0.010°)
+      worst error found between frames: 0.004° (swing limit 0.100°)
+      0 swings
+
+      """
+    expect write_rows(slow_pan, "--places 2") == CommandResult { stdout }
+    expect_lines("1001 0.00 0.00 177.12\n1002 0.00 0.00 179.46\n1003 0.00 0.00 181.79\n")
+    expect run_command("new.move --check")
+      == CommandResult { stdout: "3 frames, axis order xyz\n0 jumps, 0 swings\n" }
+  })
+}
+
+test "three places are the default" with scenarios {
+  options = each("", "--places 3")
+  with_tool(() => {
+    stdout = """
+      3 frames, axis order xyz
+      worst error on a frame: 0.000° (tolerance 0.010°)
+      worst error found between frames: 0.000° (swing limit 0.100°)
+      0 swings
+
+      """
+    expect write_rows(slow_pan, options) == CommandResult { stdout }
+    expect_lines("1001 0.000 0.000 177.123\n1002 0.000 0.000 179.456\n1003 0.000 0.000 181.789\n")
+  })
+}
+
+test "halves are rounded away from zero" with scenarios {
+  with_tool(() => {
+    row = "7,0.980777696058,-0.086881634253,-0.015417002034,0.174037377001"
+    stdout = """
+      1 frame, axis order xyz
+      worst error on a frame: 0.008° (tolerance 0.010°)
+      worst error found between frames: 0.000° (swing limit 0.100°)
+      0 swings
+
+      """
+    expect write_rows(row, "--places 2 --order xyz") == CommandResult { stdout }
+    expect_lines("7 -10.13 0.00 20.13\n")
+  })
+}
+
+test "with one place, an angle that rounds to zero loses its sign" with scenarios {
+  with_tool(() => {
+    rows = """
+      1,0.999999999657,0,0,-0.000026179939
+      2,0.99976202708,0,0,0.021814885035
+      3,0.999048982732,0,0,0.043601950678
+      """
+    stdout = """
+      3 frames, axis order xyz
+      worst error on a frame: 0.003° (tolerance 0.010°)
+      worst error found between frames: 0.003° (swing limit 0.100°)
+      0 swings
+
+      """
+    expect write_rows(rows, "--places 1") == CommandResult { stdout }
+    expect_lines("1 0.0 0.0 0.0\n2 0.0 0.0 2.5\n3 0.0 0.0 5.0\n")
+  })
+}
+
+test "whole degrees have no point, and their swings are flagged" with scenarios {
+  with_tool(() => {
+    rows = """
+      3,0.069756473744,0,0,-0.99756405026
+      4,0.23824655841,0.168490084666,0.042009296309,-0.955554753951
+      5,0.254063810267,0.184307336522,0.04938500198,-0.948179048279
+      """
+    stdout = """
+      3 frames, axis order xyz
+      worst error on a frame: 0.000° (tolerance 0.010°)
+      worst error found between frames: 0.877° (swing limit 0.100°)
+      1 swing
+      swing: frames 3 to 4, 0.877°
+
+      """
+    expect write_rows(rows, "--places 0 --order xyz") == CommandResult { exit_code: 1, stdout }
+    expect_lines("3 0 0 -172\n4 0 20 -152\n5 0 22 -150\n")
+  })
+}
+
+test "rounding that takes a frame outside the tolerance writes nothing" with scenarios {
+  with_tool(() => {
+    stderr = "movewriter: nothing was written, because the old reader shows frame 1002 outside the "
+      + "tolerance (give more --places, or a wider --tolerance)\n"
+    expect write_rows(slow_pan, "--places 0 --tolerance 0.455")
+      == CommandResult { exit_code: 2, stderr }
+    expect write_rows(slow_pan, "--places 1").exit_code == 2
+    expect read_file("new.move") is none
+  })
+}
+
+test "a wider tolerance lets it through, and a swing that rounding makes is flagged"
+    with scenarios {
+  with_tool(() => {
+    stdout = """
+      3 frames, axis order xyz
+      worst error on a frame: 0.456° (tolerance 0.457°)
+      worst error found between frames: 0.456° (swing limit 0.100°)
+      2 swings
+      swing: frames 1001 to 1002, 0.456°
+      swing: frames 1002 to 1003, 0.456°
+
+      """
+    expect write_rows(slow_pan, "--places 0 --tolerance 0.457")
+      == CommandResult { exit_code: 1, stdout }
+    expect_lines("1001 0 0 177\n1002 0 0 179\n1003 0 0 182\n")
+  })
+}
+
+test "rounding doesn't make a jump of half a turn" with scenarios {
+  with_tool(() => {
+    // This pans from -90.005° to 89.995°.
+    rows = "1,0.707075926,0,0,-0.707137634\n2,0.707137634,0,0,0.707075926"
+    expect write_rows(rows, "--places 2 --order xyz").exit_code == 0
+    expect_lines("1 0.00 0.00 -90.01\n2 0.00 0.00 89.99\n")
+  })
+}
+
+test "the help lists --places" with scenarios {
+  with_tool(() => {
+    expect run_command("--help").stdout.contains("\n  --places N ")
   })
 }

@@ -39,7 +39,8 @@ spec fn covers(steps: [Step], poses: [Pose]) -> Bool {
   }
 }
 
-// Either of these means a bug in the writer, or that the old reader has changed.
+// Rounding to fewer places can take a frame out of tolerance. Otherwise either of these means a bug
+// in the writer, or that the old reader has changed.
 pub type Mismatch = misread | out_of_tolerance(Frame)
 
 pub Mismatch is Shown {
