@@ -98,6 +98,17 @@ def jumps_in(text):
     ]
 
 
+def with_places(text, places):
+    """Returns a move file with each angle rounded by itself, and halves going away from zero."""
+    title, order, *lines = text.splitlines()
+    unit = decimal.Decimal(10) ** -places
+    rows = [title, order]
+    for frame, *angles in map(str.split, lines):
+        rounded = [decimal.Decimal(angle).quantize(unit, decimal.ROUND_HALF_UP) for angle in angles]
+        rows.append(" ".join([frame, *(f"{angle:zf}" for angle in rounded)]))
+    return "\n".join(rows) + "\n"
+
+
 def excess(swings):
     """Returns how many thousandths of a degree the swings are over the default limit, in all."""
     return sum(round(size * 1000) - 100 for size in swings.values())
@@ -169,6 +180,33 @@ class Command(unittest.TestCase):
         for seed, order in enumerate(ORDERS):
             limit, tolerance = [0.1, 0][seed % 2], [0.002, None, 2][seed % 3]
             self.check_swings(beside_the_pole(200, seed, order), order, limit, tolerance)
+
+    def test_fewer_places_round_the_usual_move_and_are_reported_as_written(self):
+        for seed, order in enumerate(ORDERS):
+            poses = beside_the_pole(100, seed, order) if seed % 2 else tumble(100, seed, speed=8)
+            places, tolerance = seed % 3, [2, 0.2, 0.02][seed % 3]
+            options = ["--order", order, "--swing", str(tolerance / 4)]
+            self.write(poses, *options, tolerance=tolerance)
+            expected = with_places(pathlib.Path("shot.move").read_text(), places)
+            move, swings = self.write(poses, *options, "--places", str(places), tolerance=tolerance)
+            self.assertEqual(pathlib.Path("shot.move").read_text(), expected)
+            self.check_steps(zip(move.frames, move.frames[1:]), poses, move, swings, tolerance / 4)
+
+    def test_fewer_places_are_refused_just_when_a_frame_leaves_the_tolerance(self):
+        for places in range(3):
+            poses, options = tumble(200, places, speed=1), ["--places", str(places)]
+            move, _ = self.write(poses, *options, tolerance=2)
+            worst = max(
+                degrees_off(angles, move.order, poses[frame])
+                for frame, angles in zip(move.frames, move.angles)
+            )
+            self.write(poses, *options, tolerance=math.ceil(worst * 1000) / 1000)
+
+            options += ["--tolerance", str(math.floor(worst * 1000) / 1000)]
+            command = [os.environ["PROGRAM"], "shot.csv", "--out", "refused.move", *options]
+            run = subprocess.run(command, capture_output=True, encoding="utf-8")
+            self.assertIn("outside the tolerance (give more --places", run.stderr)
+            self.assertEqual((run.returncode, os.path.exists("refused.move")), (2, False))
 
     def check(self, text):
         """Checks a move file, requires its jumps to be listed, and returns its swings by frame."""
@@ -253,6 +291,10 @@ class Command(unittest.TestCase):
         ]
         self.assertTrue(any(start in swings for start, _ in steps[len(steps) // 2 :]))
         self.check_steps(steps, poses, move, swings)
+
+    def test_a_long_shot_in_whole_degrees(self):
+        self.write(tumble(LONG_SHOT_FRAMES // 4, seed=1, speed=2), "--places", "0", tolerance=2)
+        self.assertNotIn(".", pathlib.Path("shot.move").read_text())
 
     def test_a_long_spin_at_gimbal_lock(self):
         noise = random.Random(2).uniform
