@@ -130,6 +130,9 @@ million frames take 1.2 GB.
   and no others.
 - None of its angles jumps by more than half a turn between neighboring frames.
 - It names one axis order, which is among those that `--order` gave, if it gave any.
+- Every angle has the number of places that `--places` gave, or else three. Zero has no minus sign.
+- With `--places`, it's never a repair, and its angles are the planner's, each rounded to the
+  nearest. A half goes away from zero unless that would make a jump.
 - It passed both of the checks below, against that shot and `--tolerance`. Neither can be skipped.
 - It's saved to `--out`, and only after the system has said that this isn't the shot. No other file
   is written, and none at all with `--check`.
@@ -159,7 +162,8 @@ don't say that a valid shot is accepted.
 - On every frame, it points the camera within the tolerance of the original.
 
 **Only tested**
-- That a valid shot is written, with any options.
+- That a valid shot is written, with any options, unless fewer places take it outside the tolerance.
+- That `--places` doesn't change which move is planned, and is refused with `--check`.
 - That a measurement is within 0.001° of the worst that the old reader strays. The search rests on
   a bound that's argued in src/peak.stet, and not proved. Separate Python checks the built command
   on tumbles, on steps of any size and beside gimbal lock.

@@ -8,7 +8,7 @@ import io
 import system
 import ./angles { Order, Places, all_places }
 import ./check { Finding }
-import ./move { Move, has_frames_of, never_jumps }
+import ./move { Move, has_frames_of, is_rounding_of, never_jumps }
 import ./move_file { MoveFile }
 import ./planner
 import ./playback { Limits, Mismatch, SwingLimit, Tolerance }
@@ -48,6 +48,21 @@ claim before io.save(_, contents, _) {
   any playback.verify(_, move, shot, tolerance) returned _ {
     playback.was_read_back(contents, move)
       and playback.was_within_tolerance(contents, shot, tolerance)
+  }
+}
+
+// It has three places, unless --places was given. Then the input wasn't read as a move file, and
+// what's saved is the planner's move, rounded to that many.
+claim before io.save(_, contents, _) {
+  any cli.read<Options>(_, _, _, _, _) returned options {
+    any playback.verify(_, move, _, _) returned _ {
+      contents == move.file_text().bytes and match options.places {
+        none => move.places == 3
+        some(places) => move.places == places
+          and MoveFile.read never called
+          and any planner.plan(_, _, _) returned planned { is_rounding_of(move, planned) }
+      }
+    }
   }
 }
 

@@ -1,6 +1,6 @@
 // A move is the command's output: one axis order, and three angles for each frame.
 import ./angles {
-  Angles, Order, Places, all_places, differ_by_whole_turns, text_of, within_half_turn,
+  Angles, Order, Places, all_places, differ_by_whole_turns, is_rounding, text_of, within_half_turn,
 }
 import ./shot { Frame, Shot }
 
@@ -13,6 +13,9 @@ pub type Move {
 }
   // No stored angle jumps by more than half a turn between neighboring frames.
   claim every at in 1..@keys.size { within_half_turn(@keys[at].angles, @keys[at - 1].angles) }
+
+  // The angles that are measured are the ones that are written.
+  claim every key in @keys { angles.fit(key.angles, @places) }
 
 // The move has the shot's frames, in the same order, and no others.
 pub spec fn has_frames_of(move: Move, shot: Shot) -> Bool {
@@ -34,7 +37,7 @@ pub spec fn never_jumps(move: Move) -> Bool {
 // Gives each of the shot's frames its chosen angles, with whole turns added where they would jump.
 pub fn Move.new(shot: Shot, order: Order, chosen: [Angles]) -> Move {
   proved require chosen.size == shot.poses.size
-  claim result.order == order and has_frames_of(result, shot)
+  claim result.order == order and result.places == 3 and has_frames_of(result, shot)
   claim every at, key in result.keys { differ_by_whole_turns(key.angles, chosen[at]) }
   claim if every at in 1..chosen.size { within_half_turn(chosen[at], chosen[at - 1]) } {
     every at, key in result.keys { key.angles == chosen[at] }
@@ -54,11 +57,35 @@ pub fn Move.new(shot: Shot, order: Order, chosen: [Angles]) -> Move {
   Move { order, places: all_places, keys }
 }
 
+// The two moves have the same order and frames, and `rounded` has the other's angles to its places.
+pub spec fn is_rounding_of(rounded: Move, move: Move) -> Bool {
+  rounded.order == move.order
+    and rounded.keys.size == move.keys.size
+    and every at, key in rounded.keys {
+      previous = if at > 0 { some(rounded.keys[at - 1].angles) } else { none }
+      key.frame == move.keys[at].frame
+        and is_rounding(key.angles, move.keys[at].angles, rounded.places, previous)
+    }
+}
+
 // Returns the same move, with its angles rounded.
 pub fn Move.to_places(self, places: Places) -> Move {
+  claim result.places == places and is_rounding_of(result, self)
+
   var keys = List<Key>()
   for key in @keys {
     keys.push(Key { frame: key.frame, angles: key.angles.to_places(places, keys.last()?.angles) })
+  }
+
+  prove every at in 1..keys.size { within_half_turn(keys[at].angles, keys[at - 1].angles) } by {
+    angles.rounding_never_jumps(
+      @keys[at - 1].angles,
+      @keys[at].angles,
+      keys[at - 1].angles,
+      keys[at].angles,
+      places,
+      if at > 1 { some(keys[at - 2].angles) } else { none },
+    )
   }
 
   Move { order: @order, places, keys }
@@ -81,8 +108,8 @@ pub fn Move.file_text(self) -> Text {
 }
 
 spec fn line_of(key: Key, order: Order, places: Places) -> [u8] {
-  x = text_of(key.angles.about('x', order), places)
-  y = text_of(key.angles.about('y', order), places)
-  z = text_of(key.angles.about('z', order), places)
-  "{key.frame} {x} {y} {z}\n".bytes
+  x = angles.written(key.angles.about('x', order), places)
+  y = angles.written(key.angles.about('y', order), places)
+  z = angles.written(key.angles.about('z', order), places)
+  "{key.frame} ".bytes + x + [' '] + y + [' '] + z + ['\n']
 }

@@ -137,7 +137,7 @@ fn cheapest_route(shot: Shot, order: Order, limits: Limits) -> Route {
 pub fn plan(shot: Shot, permitted: [Order], limits: Limits) -> Move {
   require permitted.size > 0
   claim permitted.has(result.order)
-  claim has_frames_of(result, shot)
+  claim has_frames_of(result, shot) and result.places == 3
 
   var best = cheapest_route(shot, permitted[0], limits)
   for order in permitted[1..] {
