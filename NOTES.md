@@ -4,6 +4,9 @@
 - **Should `--places` widen the default tolerance?** It doesn't. If rounding takes a frame outside
   the tolerance, rule 2 wins and nothing is written. So most shots need a wider `--tolerance` with
   `--places 1` or `0`, and some do with `2`.
+- **Should the planner leave room for `--places` at gimbal lock?** It doesn't, since the move is to
+  be chosen as it is without the option. So a frame that's moved onto the pole can use up the
+  tolerance and be refused once it's rounded, and a wider tolerance lets more frames be moved.
 - **What if rounding halves away from zero would make a jump?** -0.5 and 179.5 would become -1 and
   180, which are 181° apart. Rule 3 wins, and the later half goes the other way, here to 179.
 

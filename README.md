@@ -74,9 +74,10 @@ becomes -10.13, -10.1 or -10. The report keeps its three places, and describes t
 The option is refused if the input is a move file.
 
 **The tolerance still applies.** If rounding takes a frame outside it, nothing is written and the
-exit code is 2. Rounding can turn the camera by up to 0.015° with two places, 0.15° with one and 1.5°
-with none, so most shots need a wider `--tolerance`, such as 0.02, 0.2 or 2. A frame that's within
-the tolerance of gimbal lock may be moved onto it before it's rounded, and can then still be refused.
+exit code is 2. Rounding can turn the camera by as much as about 0.015° with two places, 0.15° with
+one and 1.5° with none, so a shot often needs a wider `--tolerance`, such as 0.02, 0.2 or 2. Even that
+can fail beside gimbal lock, where a frame may use up the tolerance in being moved onto the pole,
+before it's rounded. Another `--order` may avoid that.
 
 Rounding counts toward a swing too, so with one place or none you may want a wider `--swing`. A later
 `--check` can give other sizes, since it takes the rounded angles for the shot.
