@@ -126,45 +126,48 @@ take half as long again if every step swings, and longer still for a fast spin w
 million frames take 1.2 GB.
 
 ## How sure it is
+**Checked on every run, before anything is saved**
+- The old reader finds exactly the chosen order, frames and angles in the file's text.
+- On every frame, it points the camera within `--tolerance` of the shot.
+
 **Proved, of any file that the command saves**
+- It passed both of those checks. Neither can be skipped.
 - It has the frame number of each row of the shot, or each line of the repaired file, exactly once,
   and no others.
 - None of its angles jumps by more than half a turn between neighboring frames.
 - It names one axis order, which is among those that `--order` gave, if it gave any.
 - Every angle has the number of places that `--places` gave, or else three. Zero has no minus sign.
-- With `--places`, it's never a repair, and its angles are the planner's, each rounded to the
-  nearest. A half goes away from zero unless that would make a jump.
-- It passed both of the checks below, against that shot and `--tolerance`. Neither can be skipped.
+- With `--places`, each angle is the chosen three-place angle, rounded to the nearest. A half goes
+  away from zero unless that would make a jump. A repair is never saved with `--places`.
 - It's saved to `--out`, and only after the system has said that this isn't the shot. No other file
   is written, and none at all with `--check`.
 
-**Proved, of checking and repairing**
-- Checking lists every jump, and calls no other step one. Every other step gets a measurement against
-  `--swing`, and those found to be swings are listed with the jumps, in frame order. It returns 1 if
-  it lists any, and 0 if it lists none. What the measurement comes to is only tested.
-- Nothing is saved for a file with a turn that may have been keyed by hand, and no other file is
-  refused for that reason.
-- If a file has no jumps, its order is permitted and checking finds no swings, its own order and
-  angles are saved. If checking finds swings, any other move that's saved was measured to have none,
-  or to stray strictly less beyond the limit in total.
+**Proved, of a repair**
+- It's refused as a turn keyed by hand exactly when an angle jumps across skipped frame numbers, and
+  is beyond ±180° at either end. Other turns that were keyed by hand aren't protected.
+- A file with no jumps, in a permitted order, keeps its order and angles if it has no swings. If it
+  has swings, it's only changed to a move that has none, or that strays less beyond the swing limit
+  in total. A file with a jump, or in an order that isn't permitted, may gain swings.
 
-**Proved, of the report and the exit code of a write or a repair**
-- Every two neighboring frames get a measurement. The report lists each one that's over `--swing`,
-  and no other. What the measurement comes to is only tested.
-- The command returns 1 if the save succeeded and a swing is listed, 0 if it succeeded and none is,
-  and otherwise 2. That leaves out `--help`, a crash and output that can't be written.
+**Proved, of reports and exit codes**
+- A write or a repair measures every step between neighboring frames, and lists just those that are
+  over `--swing`. It exits with 1 if it saved the move and lists a swing, 0 if it saved the move and
+  lists none, and otherwise 2.
+- `--check` lists every jump, and calls no other step a jump. It measures the other steps, and lists
+  the swings that it finds along with the jumps, in frame order. It then exits with 1 if it lists
+  anything, and 0 if not.
 
-These proofs start from the rows and options that Stet's libraries have parsed, or the frames and
-angles that the old reader found, and end at the text that's handed over to be saved or printed. They
-don't say that a valid shot is accepted.
-
-**Checked on every run, before anything is saved**
-- The old reader finds exactly the planned order, frames and angles in the file's text.
-- On every frame, it points the camera within the tolerance of the original.
+**What the proofs leave out**
+- Wherever they speak of a swing, they mean what the command measured. That it measures correctly is
+  only tested.
+- They start from the rows and options once those are parsed, or from the frames and angles that the
+  old reader found. They end at the text that's handed over to be saved or printed.
+- They don't say that a valid input is accepted.
+- They don't cover the exit code after `--help`, a crash or a report that can't be printed.
 
 **Only tested**
 - That a valid shot is written, with any options, unless fewer places take it outside the tolerance.
-- That `--places` doesn't change which move is planned, and is refused with `--check`.
+- That `--places` doesn't change which move is chosen, and is refused with `--check`.
 - That a measurement is within 0.001° of the worst that the old reader strays. The search rests on
   a bound that's argued in src/peak.stet, and not proved. Separate Python checks the built command
   on tumbles, on steps of any size and beside gimbal lock.
@@ -175,7 +178,7 @@ don't say that a valid shot is accepted.
 - That a repair keeps the file's order when it can, and uses a better move when it has planned one.
 - Parsing the CSV and the options, all the trigonometry (which the tolerance check uses too), the
   Python, and each report's lines above its list.
-- That the chosen angles are smooth. Of the moves that the planner tries, it picks one with no swings
+- That the chosen angles are smooth. Of the moves that the command tries, it picks one with no swings
   if there is one. At gimbal lock it tries only a few of the endless choices, so it can flag a swing
   that another would just have avoided. Within 15° of the pole, a test finds one of those few within
   25% of the best.
