@@ -497,3 +497,38 @@ test "the help lists --places" with scenarios {
     expect run_command("--help").stdout.contains("\n  --places N ")
   })
 }
+
+// Repairs a file in the order xyz that has these lines, and writes new.move.
+fn repair_lines(lines: Str, options: Str = "") -> CommandResult {
+  write_file("any.move", "camera-move 1\norder xyz\n{lines}")
+  run_command("any.move --out new.move {options}")
+}
+
+// The report on a move that doesn't stray at all.
+fn exact_report(frame_count: Int, order: Order, tolerance: Degrees = 0.01) -> Text {
+  """
+    {frame_count} frames, axis order {order.name}
+    worst error on a frame: 0.000° (tolerance {tolerance}°)
+    worst error found between frames: 0.000° (swing limit 0.100°)
+    0 swings
+
+    """
+}
+
+const turntable = "1001 0.000 0.000 0.000\n1051 0.000 0.000 180.000\n1101 0.000 0.000 360.000\n"
+
+test "a turntable that's keyed in half turns keeps going when a jump is mended" with scenarios {
+  with_tool(() => {
+    stdout = "before: axis order xyz, 1 jump, 0 swings\n{exact_report(4, :xyz)}"
+    expect repair_lines("{turntable}1102 0.000 0.000 1.000\n") == CommandResult { stdout }
+    expect_lines("{turntable}1102 0.000 0.000 361.000\n")
+  })
+}
+
+test "and when its order is changed" with scenarios {
+  with_tool(() => {
+    stdout = "before: axis order xyz, 0 jumps, 0 swings\n{exact_report(3, :yxz)}"
+    expect repair_lines(turntable, "--order yxz") == CommandResult { stdout }
+    expect read_file("new.move") == "camera-move 1\norder yxz\n{turntable}"
+  })
+}
