@@ -4,6 +4,7 @@ import server/scenarios {
 }
 import ./angles { Angles, Degrees }
 import ./old_module { OldMove }
+import ./orientation { degrees_between }
 import ./samples { xyz }
 
 // A pan about z, from 179° to 181°, with its frames out of order.
@@ -530,5 +531,80 @@ test "and when its order is changed" with scenarios {
     stdout = "before: axis order xyz, 0 jumps, 0 swings\n{exact_report(3, :yxz)}"
     expect repair_lines(turntable, "--order yxz") == CommandResult { stdout }
     expect read_file("new.move") == "camera-move 1\norder yxz\n{turntable}"
+  })
+}
+
+// Each of these adds to a file's x, y and z. The first four can turn the camera half a turn.
+type Keying =
+  | half_turn(axis: Axis, is_forward: Bool)
+  | nearly_half_turn(axis: Axis, is_forward: Bool, also: Axis)
+  | shared_half_turn(axis: Axis, other: Axis, share: i8)  // On a pole, two angles add up to one.
+  | two_half_turns(still: Axis, is_forward: Bool)
+  | stray(axis: Axis, by: i8)
+  | jump(axis: Axis)
+
+type Axis = Int where 0 <= it <= 2
+
+fn Keying.add_to(self, edit columns: [Degrees]) {
+  match self {
+    :half_turn(axis, is_forward) => columns[axis] += if is_forward { 180 } else { -180 }
+    :nearly_half_turn(axis, is_forward, also) => {
+      columns[axis] += if is_forward { 179.999 } else { -179.999 }
+      columns[also] += 0.001
+    }
+    :shared_half_turn(axis, other, share) => {
+      columns[axis] += Degrees(Int(share))
+      columns[other] += Degrees(180 - Int(share).abs())
+    }
+    :two_half_turns(still, is_forward) => {
+      columns[(still + 1) % 3] += 180
+      columns[(still + 2) % 3] += if is_forward { 180 } else { -180 }
+    }
+    :stray(axis, by) => columns[axis] += Degrees(Int(by))
+    :jump(axis) => columns[axis] -= 359
+  }
+}
+
+// The old reader's quaternion changes smoothly, and changes sign in a whole turn. So two files go
+// the same way round on a step exactly if their quaternions agree in sign at both ends, or neither.
+fn agree_in_sign(a: OldMove, b: OldMove, frame: Int) -> Bool {
+  (p, q) = (a.quaternions_at([F64(frame)]), b.quaternions_at([F64(frame)]))
+  p[0] * q[0] + p[1] * q[1] + p[2] * q[2] + p[3] * q[3] > 0.0
+}
+
+test "repair lists each half turn that it reverses, unless that was a jump or a swing" (
+  from: Order,
+  to: Order,
+  start: [i8; 3],
+  keyings: [Keying; 6],
+  limits: Limits,
+) with scenarios {
+  var columns = start.map(angle => Degrees(Int(angle) * 30))
+  var input = "camera-move 1\norder {from.name}\n0 {columns[0]} {columns[1]} {columns[2]}\n"
+  for at, keying in keyings {
+    keying.add_to(edit columns)
+    input.add("{at + 1} {columns[0]} {columns[1]} {columns[2]}\n")
+  }
+
+  with_tool(() => {
+    write_file("any.move", input)
+    for swing in [playback.default_swing_limit, limits.swing, 180] {
+      options = "--order {to.name} --tolerance {limits.tolerance} --swing {swing}"
+      checked = run_command("any.move --check {options}")
+      repaired = run_command("any.move --out new.move {options}")
+      before = OldMove.read(input)
+      after = OldMove.read(read_file("new.move") else panic("{repaired.stderr}"))
+      for frame in 0..keyings.size {
+        step = "frames {frame} to {frame + 1}"
+        ends = before.orientations_at([F64(frame), F64(frame + 1)])
+        if degrees_between(ends[0], ends[1]) < 179.9985 or checked.stdout.contains(step) {
+          continue
+        }
+
+        if agree_in_sign(before, after, frame) != agree_in_sign(before, after, frame + 1) {
+          expect repaired.exit_code == 1 and repaired.stdout.contains("swing: {step}")
+        }
+      }
+    }
   })
 }
