@@ -25,6 +25,8 @@
 10. Every angle in the file has the number of places that I asked for. Rules 1 to 6, and the report's
     figures, are about the file as it's written.
 11. Without `--places`, every file and report is as it was before that option, and comes as quickly.
+    This gives way to rule 12.
+12. Repair never silently reverses a half turn that was neither a jump nor a swing.
 
 ## Other rules
 - The tolerance is 0.01° unless `--tolerance` gives another. It's measured as the one turn that takes
@@ -34,7 +36,7 @@
 - The six orders that use each axis once are permitted, unless `--order` names fewer.
 - A move that still swings is written, and the exit code is 1.
 - An input that may have been cut short isn't refused, if its last row still has all of its cells.
-- If a camera turns exactly half a turn on each frame, each step is chosen alone. So it may go back
+- If a CSV shot turns exactly half a turn on each frame, each step is chosen alone. So it may go back
   and forth, as in 0, 180, 0, -180, and that isn't flagged.
 - An order that spins beside its pole still wins if it strays less than the others over the whole
   shot. Only straying is flagged.
@@ -44,11 +46,13 @@
   can't name each eighth of a frame.
 - A quaternion may have any length but zero, as it could for the old writer.
 - Neighboring frames are those next to each other in the sorted shot, even if numbers are skipped.
-- If two neighbors are half a turn apart, either way round counts as the intended motion.
-- Of the moves that it tries, the command picks the one that strays least beyond the swing limit, added
-  up over the shot, and then the one that strays least in all, in whole hundredths of a degree for
-  each step. Then it picks the one whose angles spin least: for each step, that's the whole degrees
-  by which its fastest angle outruns the camera. If orders still tie, the first that's listed wins.
+- If two neighbors are half a turn apart, to within 0.002°, either way round counts as the intended
+  motion, unless a file that's being repaired shows which.
+- Of the moves that it tries, the command picks the one that reverses the fewest half turns. Next it
+  picks the one that strays least beyond the swing limit, added up over the shot, and then the one
+  that strays least in all, in whole hundredths of a degree for each step. Then it picks the one whose
+  angles spin least: for each step, that's the whole degrees by which its fastest angle outruns the
+  camera. If orders still tie, the first that's listed wins.
   A step is judged at its peak where that decides whether it's a swing, and otherwise at each eighth.
   So of two nearly equal moves that both swing, or both don't, it may pick the higher peak.
 - A step's deviation is rounded to 0.001° before it's compared with the swing limit. So one that's
@@ -84,5 +88,7 @@
 - If the file has no jumps and its order is permitted, its own order and angles are written instead,
   unless the planned move strays strictly less beyond the swing limit. The totals add up the sizes
   that reports print. The text is always in the writer's own layout, with three places and LF.
+- Whether a half turn in the file was a swing, and so may go either way, is judged by this run's
+  `--swing`. One that has a direction and gets reversed is listed as a swing even with `--swing 180`.
 - Repair is refused if an angle jumps across skipped frame numbers, and that angle is beyond ±180° at
   either end. Every other jump is taken as an accident.

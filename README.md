@@ -115,11 +115,16 @@ never overwrites its input.
 - If the file has no jumps and its order is permitted, its own order and angles are written, unless
   the planned move strays strictly less beyond the swing limit, added up over the shot.
 
-**Repair can stop a turn that was keyed by hand,** since it takes every step the shorter way round.
+**A half turn keeps its direction,** if that step of the file is neither a jump nor a swing. So a
+turntable keyed as 0, 180 and 360 goes on round, in any axis order. Where the order can't follow it,
+the step is listed as a swing. Any other half turn may go either way.
+
+**Repair can stop a turn that was keyed by hand,** since it takes other steps the shorter way round.
 If an angle jumps across skipped frame numbers, and is beyond ±180° at either end, as with 0 on
 frame 1001 and 360 on frame 1101, it writes nothing and exits with 2. Every other jump is taken as an
 accident, even one from -180 to 180 across a hundred frames, or from 0 to 360 on consecutive ones.
-To keep such a turn, key it in steps of less than 180°.
+To keep such a turn, key it in steps of less than 180°. That means the camera's whole turn, and not
+each angle: at a tilt of 90°, a roll of -40° and a pan of 150° add up to 190°, and get reversed.
 
 An hour of film takes a second or two to check, and about as long to repair as to write. Repair can
 take half as long again if every step swings, and longer still for a fast spin with `--swing 0`. A

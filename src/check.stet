@@ -1,6 +1,5 @@
 // Finds the jumps and swings in a move file.
 import ./angles { Degrees, Order, half_turn, within_half_turn }
-import ./motion { Motion }
 import ./move { Key, Move, has_frames_of }
 import ./move_file { MoveFile }
 import ./old_module { OldMove }
@@ -103,7 +102,7 @@ fn judge(
 
   (start, end) = (keys[at - 1], keys[at])
   if start.angles.longest_step_to(end.angles) > half_turn { return :jump }
-  intended = Motion.between(shot.poses[at - 1].orientation, shot.poses[at].orientation)
+  intended = shot.motion_to(at)
   size = playback.swing_size(played, order, start, end, intended, limit) else return :smooth
   :swing(size)
 }

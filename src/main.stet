@@ -76,8 +76,25 @@ claim before io.save(_, contents, _) {
           and was_checked(file, repaired.before, options)
           and if repair.has_no_jumps(file)
               and (options.orders.is_empty() or options.orders.has(file.order)) {
-                repair.is_no_worse(repaired.move, file, repaired.before, options.swing)
+                repair.is_no_worse(
+                  repaired.move, file, repaired.shot, repaired.before, options.swing,
+                )
               }
+      }
+    }
+  }
+}
+
+// A repair is measured against the file's own direction, on just the steps that were neither jumps
+// nor swings.
+claim before io.save(_, _, _) {
+  any cli.read<Options>(_, _, _, _, _) returned options {
+    every MoveFile.read(_) returned file {
+      any playback.verify(_, _, shot, _) returned _ {
+        any repair.of_file(_, _, _) returned repaired {
+          was_checked(file, repaired.before, options)
+            and repair.is_intended(shot, file, repaired.before)
+        }
       }
     }
   }
@@ -96,7 +113,10 @@ spec fn was_read(shot: Shot, options: Options) -> Bool {
     identical(path, options.shot.path())
       and (any Shot.from_csv(text) returned parsed {
         text.bytes == input and identical(parsed, shot)
-      } or any MoveFile.read(given) returned file { given == input and identical(file.shot, shot) })
+      }
+        or any MoveFile.read(given) returned file {
+          given == input and identical(file.shot.poses, shot.poses)
+        })
   }
 }
 
@@ -128,10 +148,10 @@ Options is cli.Cli {
 fn Options.limits(self) -> Limits { Limits { tolerance: @tolerance, swing: @swing } }
 
 // The report on the checked move was printed, with --swing as its limit. `has_swings` says whether
-// any step was over that.
+// any step was over that, or reversed.
 spec fn was_reported(options: Options, has_swings: Bool) -> Bool {
   any playback.verify(_, move, _, _) returned played {
-    has_swings == played.steps.any(step => step.deviation > options.swing)
+    has_swings == played.steps.any(step => playback.is_swing(step, options.swing))
       and any report.describe(described, measured, limits) returned text {
         described == move
           and measured == played
@@ -184,7 +204,7 @@ fn write_move(options: Options, out: Path) -> Bool {
     }
 
     before = report.describe_before(file.order, repaired.before)
-    return save_and_report(options, out, repaired.move, file.shot, before)
+    return save_and_report(options, out, repaired.move, repaired.shot, before)
   }
 
   text = input.utf8() else fail io.error(options.shot.path(), :not_utf8)

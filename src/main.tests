@@ -534,6 +534,17 @@ test "and when its order is changed" with scenarios {
   })
 }
 
+test "a half turn that the order can't follow is a swing, though the other way is smooth"
+    with scenarios {
+  with_tool(() => {
+    // On the pole, x and z add up to 180.001° about z. In the order yxz, z would have to jump.
+    flagged = repair_lines("1 0 90 0\n2 -40 90 140.001\n", "--order yxz")
+    expect flagged.exit_code == 1 and flagged.stdout.contains("\n1 swing\nswing: frames 1 to 2, ")
+    expect repair_lines("1 0 90 0\n2 -40 90 140\n", "--order yxz").exit_code == 0
+    expect read_file("new.move")?.ends_with("2 0.000 90.000 180.000\n") == true
+  })
+}
+
 // Each of these adds to a file's x, y and z. The first four can turn the camera half a turn.
 type Keying =
   | half_turn(axis: Axis, is_forward: Bool)
@@ -601,9 +612,8 @@ test "repair lists each half turn that it reverses, unless that was a jump or a 
           continue
         }
 
-        if agree_in_sign(before, after, frame) != agree_in_sign(before, after, frame + 1) {
-          expect repaired.exit_code == 1 and repaired.stdout.contains("swing: {step}")
-        }
+        is_kept = agree_in_sign(before, after, frame) == agree_in_sign(before, after, frame + 1)
+        expect is_kept or (repaired.exit_code == 1 and repaired.stdout.contains("swing: {step}"))
       }
     }
   })

@@ -1,9 +1,10 @@
 // The motion that the artist intended between two frames: an even turn about one axis, the shorter
-// way round.
+// way round. Half a turn may go either way, unless a move file has shown which.
 import math { tau }
 import vectors { Vec3 }
 import extra/space { Quat }
-import ./orientation { Orientation, degrees_between }
+import ./angles { Angles, Order }
+import ./orientation { Orientation, agree_in_sign, degrees_between }
 
 // A step from one frame to the next is sampled at both ends, and at each eighth between them.
 pub const sample_count = 9
@@ -29,7 +30,7 @@ pub fn Turn.at(self, share: F64) -> Orientation { turned(@start, @vector, share)
 pub fn Turn.degrees(self) -> F64 { @vector.length().to_degrees() }
 
 // There's one turn, or two if either way round will do.
-pub type Motion { pub readonly turns: List<Turn> }
+pub type Motion { pub readonly turns: List<Turn>, is_directed_half_turn: Bool = false }
 
 pub fn Motion.between(start: Orientation, end: Orientation) -> Motion {
   vector = start.inverse().times(end).to_rotation_vector()
@@ -39,6 +40,23 @@ pub fn Motion.between(start: Orientation, end: Orientation) -> Motion {
   }
 
   Motion { turns }
+}
+
+// The same, but half a turn has to go the way that takes the quaternion `start` to `end`, and not
+// to its negative. The old reader's quaternions change smoothly, so for those it's the way that it
+// went.
+pub fn Motion.directed(start: Orientation, end: Orientation) -> Motion {
+  either = Motion.between(start, end)
+  [one, other] = either.turns else return either
+  turn = if agree_in_sign(one.at(1.0), end) { one } else { other }
+  Motion { turns: [turn], is_directed_half_turn: true }
+}
+
+// Returns true if this is a directed half turn, and blending these angles goes the other way round.
+pub fn Motion.is_reversed_by(self, start: Angles, end: Angles, order: Order) -> Bool {
+  @is_directed_half_turn
+    and agree_in_sign(start.blend(end, 0.0, order), @turns[0].at(0.0))
+      != agree_in_sign(start.blend(end, 1.0, order), @turns[0].at(1.0))
 }
 
 // Returns how far the camera turns.

@@ -11,6 +11,10 @@ pub fn from_parts(w: F64, x: F64, y: F64, z: F64) -> Orientation? {
   Quat { parts: [x / largest, y / largest, z / largest, w / largest] }.normalize()
 }
 
+// A quaternion and its negative stand for the same orientation, and a whole turn takes one to the
+// other. Returns true if `a` is nearer to `b` than to its negative.
+pub fn agree_in_sign(a: Orientation, b: Orientation) -> Bool { a.inverse().times(b).parts[3] > 0.0 }
+
 // Returns the size of the one turn that takes `a` to `b`, from 0 to 180.
 pub fn degrees_between(a: Orientation, b: Orientation) -> F64 {
   [x, y, z, w] = a.inverse().times(b).parts

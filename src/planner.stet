@@ -19,6 +19,7 @@ const peak_headroom = 1.2
 
 // How bad a stretch of a move is. Each field only breaks ties in the ones above it.
 data Cost {
+  reversals: Int = 0,   // the half turns that go against their direction
   excess: Degrees = 0,  // the deviation beyond the swing limit, which is 0 if nothing is flagged
   deviation: Int = 0,   // all the deviation, in grains
 
@@ -35,6 +36,7 @@ Cost is Ordered
 
 fn Cost.plus(self, other: Cost) -> Cost {
   Cost {
+    reversals: @reversals + other.reversals,
     excess: @excess + other.excess,
     deviation: @deviation + other.deviation,
     spin: @spin + other.spin,
@@ -44,7 +46,7 @@ fn Cost.plus(self, other: Cost) -> Cost {
 
 // Orders are compared without the twist, since each has a different first axis.
 fn Cost.is_visibly_less(self, other: Cost) -> Bool {
-  (@excess, @deviation, @spin) < (other.excess, other.deviation, other.spin)
+  Cost { ..self, twist: 0 } < Cost { ..other, twist: 0 }
 }
 
 // Searching for a step's peak is slow, so that's only done where it could make the step a swing.
@@ -69,6 +71,7 @@ fn step_cost(start: Angles, end: Angles, intended: Motion, order: Order, limits:
   deviation = deviation_of(start, end, intended, order, limits.swing)
   outrun = start.longest_step_to(end) - angles.rounded(intended.degrees())
   Cost {
+    reversals: if intended.is_reversed_by(start, end, order) { 1 } else { 0 },
     excess: max(deviation - limits.swing, 0),
     deviation: deviation.units / deviation_grain.units,
     spin: max(outrun, 0).units / spin_grain.units,
@@ -115,7 +118,7 @@ fn cheapest_route(shot: Shot, order: Order, limits: Limits) -> Route {
   ]
 
   for at in 1..choices.size {
-    intended = Motion.between(shot.poses[at - 1].orientation, shot.poses[at].orientation)
+    intended = shot.motion_to(at)
     arrivals.push(choices[at].map(candidate => {
       cheapest_arrival(candidate, arrivals[at - 1], (start, end) => {
         step_cost(start, end, intended, order, limits)

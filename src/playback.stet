@@ -22,14 +22,24 @@ pub data Limits {
 }
 
 // How far the old reader strays from the intended motion between two neighboring frames.
-pub data Step { from: Frame, to: Frame, deviation: Degrees }
+pub data Step {
+  from: Frame,
+  to: Frame,
+  deviation: Degrees,
+  is_reversed: Bool = false,  // it takes a half turn against the direction that the shot gives it
+}
+
+// A reversal strays by 180°, which the widest limit would let pass.
+pub spec fn is_swing(step: Step, limit: SwingLimit) -> Bool {
+  step.deviation > limit or step.is_reversed
+}
 
 pub data Playback { worst_frame_error: Degrees, steps: List<Step> }
 
 pub fn Playback.swings(self, limit: SwingLimit) -> List<Step> {
-  claim every step in @steps { result.has(step) == (step.deviation > limit) }
+  claim every step in @steps { result.has(step) == is_swing(step, limit) }
 
-  @steps.filter(step => step.deviation > limit)
+  @steps.filter(step => step.deviation > limit or step.is_reversed)
 }
 
 // No two neighboring frames go unmeasured, and each measurement names its frames.
@@ -148,10 +158,15 @@ fn play_steps(played: OldMove, order: Order, keys: [Key], shot: Shot) -> List<St
   var steps = List<Step>()
   for at in 1..shot.poses.size {
     (start, end) = (shot.poses[at - 1], shot.poses[at])
-    intended = Motion.between(start.orientation, end.orientation)
+    intended = shot.motion_to(at)
     deviation =
       intended.deviation_by(turn => play_step(played, order, keys[at - 1], keys[at], turn))
-    steps.push(Step { from: start.frame, to: end.frame, deviation: angles.rounded(deviation) })
+    steps.push(Step {
+      from: start.frame,
+      to: end.frame,
+      deviation: angles.rounded(deviation),
+      is_reversed: intended.is_reversed_by(keys[at - 1].angles, keys[at].angles, order),
+    })
   }
 
   steps

@@ -76,6 +76,22 @@ test "an unwrapped pan plays back exactly" {
   expect played.worst_frame_error == 0 and played.steps.size == 3 and played.swings(0).is_empty()
 }
 
+test "a half turn that goes against its direction is a swing, whatever the limit" {
+  forward = shot_of([about_z(0.0), about_z(180.0)])
+  directed = forward.with_directed_steps([true])
+  limit: SwingLimit = each(0.1, 180)
+  for (shot, pan_to, is_listed) in [
+    (directed, 180, false),
+    (directed, -180, true),
+    (forward, -180, false),
+  ] {
+    stored = [0, pan_to].map(angle => Angles { first: 0, middle: 0, last: Degrees(angle) })
+    panned = Move.new(shot, :xyz, stored)
+    expect verify(panned.file_text(), panned, shot, 0.01).swings(limit)
+      == if is_listed { [Step { from: 1, to: 2, deviation: 180, is_reversed: true }] } else { [] }
+  }
+}
+
 test "a file that isn't the chosen move is refused" {
   (right, wrong) = each(
     ("order xyz", "order yxz"),

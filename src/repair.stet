@@ -5,10 +5,17 @@ import ./move { Key, Move, has_frames_of }
 import ./move_file { MoveFile }
 import ./planner
 import ./playback { Limits, SwingLimit }
-import ./shot { Frame }
+import ./shot { Frame, Shot }
 
-// `before` is what checking the file found.
-pub data Repair { before: List<Finding>, move: Move }
+// `before` is what checking the file found, and `shot` is what the move has to follow.
+pub data Repair { before: List<Finding>, shot: Shot, move: Move }
+
+// The shot is the file's, and goes the file's way round on each step that had nothing wrong.
+pub spec fn is_intended(shot: Shot, file: MoveFile, before: [Finding]) -> Bool {
+  identical(shot.poses, file.shot.poses)
+    and shot.is_directed.size == before.size
+    and every at, found in before { shot.is_directed[at] == (found.verdict is :smooth) }
+}
 
 // Someone may have meant the spin between these frames, and a repair would stop it.
 pub data KeyedTurn { from: Frame, to: Frame }
@@ -40,17 +47,23 @@ pub spec fn has_no_jumps(file: MoveFile) -> Bool {
 
 // The move is the file's own. Or else the file swings, and the move was found to have no swings, or
 // to stray strictly less beyond the limit. `before` is what checking the file found.
-pub spec fn is_no_worse(move: Move, file: MoveFile, before: [Finding], limit: SwingLimit) -> Bool {
+pub spec fn is_no_worse(
+  move: Move,
+  file: MoveFile,
+  intended: Shot,
+  before: [Finding],
+  limit: SwingLimit,
+) -> Bool {
   if move.order == file.order and move.keys == file.keys {
     true
   } else {
     before.any(found => found.verdict is :swing(_))
       and (any check.has_swings(checked, shot, given) returned false {
-        checked == move and identical(shot, file.shot) and given == limit
+        checked == move and identical(shot, intended) and given == limit
       }
         or any check.of_move(checked, shot, given) returned after {
           checked == move
-            and identical(shot, file.shot)
+            and identical(shot, intended)
             and given == limit
             and total_beyond(after, limit) < total_beyond(before, limit)
         })
@@ -61,8 +74,10 @@ pub fn of_file(file: MoveFile, permitted: [Order], limits: Limits) -> Repair {
   require permitted.size > 0
   claim (fails KeyedTurn) == has_keyed_turn(file)
   claim if succeeds {
-    permitted.has(result.move.order) and has_frames_of(result.move, file.shot)
+    permitted.has(result.move.order) and has_frames_of(result.move, result.shot)
   }
+
+  claim if succeeds { is_intended(result.shot, file, result.before) }
 
   claim if succeeds {
     any check.of_file(checked, limit) returned before {
@@ -71,7 +86,7 @@ pub fn of_file(file: MoveFile, permitted: [Order], limits: Limits) -> Repair {
   }
 
   claim if succeeds and permitted.has(file.order) and has_no_jumps(file) {
-    is_no_worse(result.move, file, result.before, limits.swing)
+    is_no_worse(result.move, file, result.shot, result.before, limits.swing)
   }
 
   for at in 1..file.keys.size {
@@ -80,8 +95,9 @@ pub fn of_file(file: MoveFile, permitted: [Order], limits: Limits) -> Repair {
   }
 
   before = check.of_file(file, limits.swing)
-  chosen = choose(file, before, permitted, limits)
-  Repair { before, move: chosen }
+  intended = file.shot.with_directed_steps(before.map(found => found.verdict is :smooth))
+  chosen = choose(file, intended, before, permitted, limits)
+  Repair { before, shot: intended, move: chosen }
 }
 
 fn may_be_keyed(start: Key, end: Key) -> Bool {
@@ -95,14 +111,20 @@ fn winds(from: Degrees, to: Degrees) -> Bool {
   (to - from).abs() > half_turn and max(from.abs(), to.abs()) > half_turn
 }
 
-fn choose(file: MoveFile, before: [Finding], permitted: [Order], limits: Limits) -> Move {
-  proved require check.covers(before, file.keys)
+fn choose(
+  file: MoveFile,
+  intended: Shot,
+  before: [Finding],
+  permitted: [Order],
+  limits: Limits,
+) -> Move {
+  proved require check.covers(before, file.keys) and identical(intended.poses, file.shot.poses)
   claim if succeeds {
     permitted.has(result.order) and has_frames_of(result, file.shot)
   }
 
   claim if succeeds and permitted.has(file.order) and has_no_jumps(file) {
-    is_no_worse(result, file, before, limits.swing)
+    is_no_worse(result, file, intended, before, limits.swing)
   }
 
   is_permitted = permitted.has(file.order)
@@ -113,13 +135,13 @@ fn choose(file: MoveFile, before: [Finding], permitted: [Order], limits: Limits)
 
   // Rigs are set up for the file's order.
   if is_permitted {
-    same_order = planner.plan(file.shot, [file.order], limits)
-    if not check.has_swings(same_order, file.shot, limits.swing) { return same_order }
+    same_order = planner.plan(intended, [file.order], limits)
+    if not check.has_swings(same_order, intended, limits.swing) { return same_order }
   }
 
-  planned = planner.plan(file.shot, permitted, limits)
+  planned = planner.plan(intended, permitted, limits)
   if not may_stay { return planned }
-  after = check.of_move(planned, file.shot, limits.swing)
+  after = check.of_move(planned, intended, limits.swing)
   if excess(after, limits.swing) < excess(before, limits.swing) { planned } else { unchanged(file) }
 }
 

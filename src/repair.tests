@@ -66,6 +66,26 @@ test "every other jump is taken as an accident" {
   expect start.angles.longest_step_to(end.angles) <= 2
 }
 
+test "half turns about any one axis keep their direction, in any order" {
+  (from, to) = (each(Order.all), each(Order.all))
+  (before, after) = each(("", " 0.000 0.000"), ("0.000 ", " 0.000"), ("0.000 0.000 ", ""))
+  var lines = ""
+  for at, angle in [0, 180, 360, 180, 0, -180, -360] {
+    lines.add("{at} {before}{angle}.000{after}\n")
+  }
+
+  expect repaired(file_of(from, "{lines}7 0 0 0\n"), [to])
+    .file_text()
+    .starts_with("camera-move 1\norder {to.name}\n{lines}")
+}
+
+test "a half turn that was a jump or a swing may go either way" {
+  // The last of these goes round z by way of half a turn about both x and y.
+  file =
+    file_of(:xyz, each("1 0 0 0\n2 0 0 540\n", "1 0 0 0\n2 0 0 -540\n", "1 0 0 0\n2 180 180 0\n"))
+  expect of_file(file, [:yxz], Limits {}).shot.motion_to(1).turns.size == 2
+}
+
 // Strides in multiples of 15° often land on a pole or reach half a turn, and now and then jump.
 type Stride = Int where -13 <= it <= 13
 data AnyFile { order: Order, start: [i8; 3], steps: List<[(Stride, i8); 3]> }
@@ -84,17 +104,22 @@ fn AnyFile.read(self) -> MoveFile {
   file_of(@order, lines)
 }
 
+fn intended_by(file: MoveFile, limits: Limits) -> Shot {
+  own = check.of_file(file, limits.swing)
+  file.shot.with_directed_steps(own.map(found => found.verdict is not :jump | :swing(_)))
+}
+
 // Adds up the sizes that a move's report would print, less the limit.
 fn reported_excess(move: Move, file: MoveFile, limits: Limits) -> Degrees {
-  played = playback.verify(move.file_text(), move, file.shot, limits.tolerance)
+  played = playback.verify(move.file_text(), move, intended_by(file, limits), limits.tolerance)
   played.swings(limits.swing).sum(step => step.deviation - limits.swing)
 }
 
 // The rules as the ticket words them, with every move played through the old reader.
 fn slow_repair(file: MoveFile, permitted: [Order], limits: Limits) -> Move {
-  var planned = planner.plan(file.shot, [file.order], limits)
+  var planned = planner.plan(intended_by(file, limits), [file.order], limits)
   if not permitted.has(file.order) or reported_excess(planned, file, limits) > 0 {
-    planned = planner.plan(file.shot, permitted, limits)
+    planned = planner.plan(intended_by(file, limits), permitted, limits)
   }
 
   own = Move.new(file.shot, file.order, file.keys.map(key => key.angles))

@@ -6,10 +6,10 @@ import ./playback { Limits, Playback, Step }
 
 // Returns the report, without its last newline.
 pub fn describe(move: Move, played: Playback, limits: Limits) -> Text {
-  // It ends with a line for each step that strays beyond the limit, in turn, and for no other.
+  // It ends with a line for each step that's a swing, in turn, and for no other.
   claim result.bytes
     == summary(move, played, limits).bytes
-      + lines_for(played.steps.filter(step => step.deviation > limits.swing))
+      + lines_for(played.steps.filter(step => playback.is_swing(step, limits.swing)))
 
   summary(move, played, limits) + list(played.swings(limits.swing))
 }

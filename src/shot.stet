@@ -1,5 +1,6 @@
 // A shot is the command's input: the camera's orientation on each of its frames.
 import csv
+import ./motion { Motion }
 import ./orientation { Orientation }
 
 // The old reader takes a time as a float. Not far beyond this, that can't hold an eighth of a
@@ -9,8 +10,13 @@ pub const max_frame = 100_000_000_000_000
 pub type Frame = Int where -max_frame <= it <= max_frame
 pub data Pose { frame: Frame, orientation: Orientation }
 
-pub type Shot { pub readonly poses: List<Pose> }
-  claim @poses.size > 0
+pub type Shot {
+  pub readonly poses: List<Pose>,
+
+  // For each step, whether its quaternions' signs say which way round half a turn goes.
+  pub readonly is_directed: List<Bool>,
+}
+  claim @poses.size > 0 and @is_directed.size == @poses.size - 1
   claim every at in 1..@poses.size { @poses[at - 1].frame < @poses[at].frame }
 
 pub type ShotError = no_frames | repeated_frame(Frame) | no_orientation(Frame)
@@ -36,7 +42,20 @@ pub fn Shot.new(poses: [Pose]) -> Shot {
     if sorted[at - 1].frame == sorted[at].frame { fail ShotError.repeated_frame(sorted[at].frame) }
   }
 
-  Shot { poses: sorted }
+  Shot { poses: sorted, is_directed: List.filled(sorted.size - 1, false) }
+}
+
+pub fn Shot.with_directed_steps(self, is_directed: [Bool]) -> Shot {
+  proved require is_directed.size == @poses.size - 1
+  claim identical(result.poses, @poses) and result.is_directed == is_directed
+
+  Shot { poses: @poses, is_directed }
+}
+
+// Returns the intended motion on the step that ends at `poses[at]`.
+pub fn Shot.motion_to(self, at: Size) -> Motion {
+  (start, end) = (@poses[at - 1].orientation, @poses[at].orientation)
+  if @is_directed[at - 1] { Motion.directed(start, end) } else { Motion.between(start, end) }
 }
 
 spec fn has_distinct_frames(poses: [Pose]) -> Bool {
