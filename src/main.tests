@@ -618,3 +618,35 @@ test "repair lists each half turn that it reverses, unless that was a jump or a 
     }
   })
 }
+
+const noted_pan = [
+  "1,1.000000000000,0.000000000000,0.000000000000,0.000000000000",
+  "2,0.999961923064,0.000000000000,0.000000000000,0.008726535498",
+  "3,0.999847695156,0.000000000000,0.000000000000,0.017452406437",
+  "4,0.999657324976,0.000000000000,0.000000000000,0.026176948308",
+]
+
+// Writes new.move from a pan that has a frame for each of these notes.
+fn write_with_notes(notes: [Str]) -> CommandResult {
+  var input = "frame,qw,qx,qy,qz,note\n"
+  for at, note in notes { input.add("{noted_pan[at]},{note}\n") }
+  write_file("any.csv", input)
+  run_command("any.csv --out new.move")
+}
+
+test "ditto marks that would swallow a frame are refused" with scenarios {
+  with_tool(() => {
+    stderr =
+      "movewriter: any.csv: a quote isn't closed, on line 3 (a cell can't hold a line break)\n"
+    expect write_with_notes(["slow pan", `"`, `"`, "end"]) == CommandResult { exit_code: 2, stderr }
+    expect read_file("new.move") is none
+  })
+}
+
+test "quoted cells on one line are read" with scenarios {
+  with_tool(() => {
+    expect write_with_notes([`"slow, level pan"`, `""""`, `"a 6"" riser"`])
+      == CommandResult { stdout: exact_report(3, :xyz) }
+    expect_lines("1 0.000 0.000 0.000\n2 0.000 0.000 1.000\n3 0.000 0.000 2.000\n")
+  })
+}
