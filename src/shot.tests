@@ -31,3 +31,63 @@ test "a bad shot is refused, with the reason" {
     == "a row has a different number of cells than the header, on line 2"
   expect refusal("frame,qw,qx,qy\n4,1,0,0\n") == "qz: there's no column with this name, on line 1"
 }
+
+table Mark | text: Str {
+  quote    | `"`
+  comma    | ","
+  space    | " "
+  letter   | "a"
+}
+
+// People type notes with no thought for CSV's rules.
+test "whatever is typed beside its frames, a shot has them all or is refused" (
+  notes: [[Mark?; 2]; 3],
+  is_note_first: Bool,
+  is_crlf: Bool,
+) {
+  end = if is_crlf { "\r\n" } else { "\n" }
+  var text = if is_note_first { "note,frame,qw,qx,qy,qz" } else { "frame,qw,qx,qy,qz,note" }
+  for frame, marks in notes {
+    note = marks.filter_map(mark => mark?.text).join("")
+    text.add(end + if is_note_first { "{note},{frame},1,0,0,0" } else { "{frame},1,0,0,0,{note}" })
+  }
+
+  shot = Shot.from_csv(text) catch _ { return }
+  expect shot.poses.map(pose => Int(pose.frame)) == [0, 1, 2]
+}
+
+table Break | text: Str {
+  lf        | "\n"
+  crlf      | "\r\n"
+  cr        | "\r"
+}
+
+data Note { before: List<Mark>, line_break: Break?, after: List<Mark> }
+
+fn Note.quoted(self) -> Text {
+  parts =
+    @before.map(mark => mark.text) + [@line_break?.text else ""] + @after.map(mark => mark.text)
+  "\"{parts.join("").replace(`"`, `""`)}\""
+}
+
+// The first note names its column.
+test "quoted notes are read, unless one holds a line break, and then its first line is named" (
+  notes: [(Note, Bool); 3],
+  is_note_first: Bool,
+) {
+  var text = each("", "\u{feff}"), first_broken: Int? = none
+  for at, (note, has_blank_line) in notes {
+    if note.line_break is not none and first_broken is none { first_broken = text.count("\n") + 1 }
+    cells = if at == 0 { "frame,qw,qx,qy,qz" } else { "{at},1,0,0,0" }
+    text.add(
+      if is_note_first { "{note.quoted()},{cells}\n" } else { "{cells},{note.quoted()}\r\n" }
+    )
+    if has_blank_line { text.add("\n") }
+  }
+
+  if first_broken is some(line) {
+    expect refusal(text) == "a quote isn't closed, on line {line} (a cell can't hold a line break)"
+  } else {
+    expect Shot.from_csv(text).poses.map(pose => Int(pose.frame)) == [1, 2]
+  }
+}
