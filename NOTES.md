@@ -25,8 +25,9 @@
 10. Every angle in the file has the number of places that I asked for. Rules 1 to 6, and the report's
     figures, are about the file as it's written.
 11. Without `--places`, every file and report is as it was before that option, and comes as quickly.
-    This gives way to rule 12.
+    This gives way to rules 12 and 13.
 12. Repair never silently reverses a half turn that was neither a jump nor a swing.
+13. Every frame in my shot is in the move file, or the shot is refused. So no cell may hold a line break.
 
 ## Other rules
 - The tolerance is 0.01° unless `--tolerance` gives another. It's measured as the one turn that takes
@@ -42,6 +43,8 @@
   shot. Only straying is flagged.
 - A shot is refused if it has no frames, or repeats a frame number, even with the same orientation.
 - A shot is also refused if it isn't UTF-8, or names a column twice, even one that's ignored.
+- A line break in a cell is an LF or a CR. It's reported ahead of any other fault in the shot's rows,
+  and blank lines count toward its line number.
 - A frame number is a whole number within 10^14 of zero. Not far beyond that, the old reader's floats
   can't name each eighth of a frame.
 - A quaternion may have any length but zero, as it could for the old writer.

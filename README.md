@@ -55,6 +55,10 @@ It exits with 0 if it wrote a move with no swings, 1 if it wrote one with swings
 `qw`, `qx`, `qy` and `qz`. Rows may come in any order, and other columns are ignored. An input
 whose first line is `camera-move 1` is a move file instead, and gets repaired.
 
+**No cell may hold a line break,** even in a column that's ignored. In CSV, two ditto marks (`"`) make
+one cell of the lines between them, which would lose frames. Such a shot is refused, naming the line
+on which the first such cell begins. The header is line 1. Write a ditto mark as `""""`.
+
 **An input that was cut short may go unnoticed.** If a CSV or move file ends after a whole line, or
 inside a line's last number, it's read as it stands, with frames missing or its last frame wrong.
 

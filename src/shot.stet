@@ -19,7 +19,11 @@ pub type Shot {
   claim @poses.size > 0 and @is_directed.size == @poses.size - 1
   claim every at in 1..@poses.size { @poses[at - 1].frame < @poses[at].frame }
 
-pub type ShotError = no_frames | repeated_frame(Frame) | no_orientation(Frame)
+pub type ShotError =
+  | no_frames
+  | repeated_frame(Frame)
+  | no_orientation(Frame)
+  | line_break_in_cell(line: Int)
 
 pub ShotError is Shown {
   fn text(self) -> LogLine {
@@ -27,6 +31,8 @@ pub ShotError is Shown {
       :no_frames => "the shot has no frames"
       :repeated_frame(frame) => "frame {frame} appears more than once"
       :no_orientation(frame) => "frame {frame}: the quaternion is zero or isn't finite"
+      :line_break_in_cell(line) =>
+        "a quote isn't closed, on line {line} (a cell can't hold a line break)"
     }
   }
 }
@@ -80,12 +86,25 @@ pub fn Shot.from_csv(text: Str) -> Shot {
     }
   }
 
+  // CSV lets a quoted cell span lines, so two ditto marks would make a note of the frames between.
+  if text.lines().find_where(line => breaks_inside_quotes(line)) is some(at) {
+    fail ShotError.line_break_in_cell(at + 1)
+  }
+
   rows = csv.decode<Row>(text, ',', csv.RecordOptions { trim_cells: true })
   Shot.new(rows.map(row => {
     pointing = orientation.from_parts(row.qw, row.qx, row.qy, row.qz)
       else fail ShotError.no_orientation(row.frame)
     Pose { frame: row.frame, orientation: pointing }
   }))
+}
+
+// Returns true if a row that begins on this line has a quoted cell that runs past its end, or holds
+// a CR. Any other fault is left for `csv.decode` to report.
+fn breaks_inside_quotes(line: Str) -> Bool {
+  if not line.has('"') { return false }
+  _ = csv.rows(line, ',') catch e { return e.kind is :unclosed_quote }
+  line.has('\r')
 }
 
 spec fn is_pose_of(pose: Pose, row: Row) -> Bool {
