@@ -650,3 +650,22 @@ test "quoted cells on one line are read" with scenarios {
     expect_lines("1 0.000 0.000 0.000\n2 0.000 0.000 1.000\n3 0.000 0.000 2.000\n")
   })
 }
+
+test "mending a jump leaves the first frame over the pole, where the file had it" with scenarios {
+  with_tool(() => {
+    start = "1 0.000 120.000 178.000\n2 0.000 120.000 179.000\n"
+    stdout = "before: axis order xyz, 1 jump, 0 swings\n{exact_report(3, :xyz)}"
+    expect repair_lines("{start}3 0.000 120.000 -180.000\n", "--order xyz")
+      == CommandResult { stdout }
+    expect_lines("{start}3 0.000 120.000 180.000\n")
+  })
+}
+
+test "and leaves it the whole turns that it had" with scenarios {
+  with_tool(() => {
+    start = "1 0.000 0.000 720.000\n2 0.000 0.000 721.000\n"
+    stdout = "before: axis order xyz, 1 jump, 0 swings\n{exact_report(3, :xyz)}"
+    expect repair_lines("{start}3 0.000 0.000 2.000\n") == CommandResult { stdout }
+    expect_lines("{start}3 0.000 0.000 722.000\n")
+  })
+}
