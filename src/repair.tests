@@ -1,3 +1,7 @@
+import ./angles { Angles }
+import ./old_module { OldMove }
+import ./orientation { degrees_between }
+
 fn file_of(order: Order, lines: Str) -> MoveFile {
   MoveFile.read("camera-move 1\norder {order.name}\n{lines}")
 }
@@ -139,4 +143,48 @@ test "any file is repaired as the slow version does it" (
   for permitted in choices {
     expect repaired(file, permitted, limits) == slow_repair(file, permitted, limits)
   }
+}
+
+// Far enough from 10^9° that none of these files can reach it.
+type Turns = Int where -2_777_000 <= it <= 2_777_000
+
+test "a repair in the file's order starts from the file's angles, and moves as planned" (
+  any_file: AnyFile,
+  whole_turns: [Turns; 3],
+  nudge: i8,
+  limits: Limits,
+) {
+  var lines = ""
+  drawn = any_file.read()
+  for key in drawn.keys {
+    nudged = Angles { ..key.angles, middle: key.angles.middle + Degrees.units(nudge) }
+    lines.add("{key.frame}")
+    for axis, angle in nudged.columns(drawn.order) {
+      lines.add(" {angle + Degrees(whole_turns[axis] * 360)}")
+    }
+
+    lines.add("\n")
+  }
+
+  file = file_of(drawn.order, lines)
+  off_pole = (file.keys[0].angles.middle.units.floor_mod(180_000) - 90_000).abs()
+  for tolerance in [0.002, playback.default_tolerance, limits.tolerance] {
+    given = Limits { ..limits, tolerance }
+    mended = repaired(file, [file.order], given)
+    if mended.is_copy_of(file) { continue }
+    planned = planner.plan(intended_by(file, given), [file.order], given)
+    if off_pole + 2 <= given.tolerance.units {
+      expect mended == planned
+    } else {
+      expect mended.keys[0] == file.keys[0]
+      expect_same_motion(mended, planned)
+    }
+  }
+}
+
+fn expect_same_motion(a: Move, b: Move) {
+  times = List.filled_by(4 * a.keys.size, quarter => F64(quarter) / 4.0)
+  [seen, expected] = [a, b].map(move => OldMove.read(move.file_text()).orientations_at(times))
+    else panic("there are two moves")
+  for at in 0..times.size { expect degrees_between(seen[at], expected[at]) < 0.00001 }
 }
