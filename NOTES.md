@@ -25,9 +25,11 @@
 10. Every angle in the file has the number of places that I asked for. Rules 1 to 6, and the report's
     figures, are about the file as it's written.
 11. Without `--places`, every file and report is as it was before that option, and comes as quickly.
-    This gives way to rules 12 and 13.
+    This gives way to rules 12 to 14.
 12. Repair never silently reverses a half turn that was neither a jump nor a swing.
 13. Every frame in my shot is in the move file, or the shot is refused. So no cell may hold a line break.
+14. A repair that keeps my file's order keeps its first frame's angles, unless that frame is near
+    enough to gimbal lock to be moved onto it, or an angle would otherwise pass 10^9°.
 
 ## Other rules
 - The tolerance is 0.01° unless `--tolerance` gives another. It's measured as the one turn that takes
@@ -65,7 +67,8 @@
   and the code may be 141.
 - A frame within the tolerance of gimbal lock (less 0.002° for rounding) may be moved onto it.
 - A planned move's first frame has the usual angles, with the middle turn within 90° and the others
-  within 180°, unless it's at gimbal lock.
+  within 180°, unless it's at gimbal lock or rule 14 keeps a file's own. A repair whose first frame
+  could be moved onto the pole starts as planned, whether or not that frame is moved.
 
 ### Fewer places
 - `--places` has no say in which move is chosen. Its three-place angles are then rounded, so 0.4996

@@ -116,6 +116,9 @@ A repair has the same exit codes as any other write, and the same options apart 
 never overwrites its input.
 - It keeps the file's axis order if that's permitted, and the move planned in it has no swings.
   Otherwise it chooses as for a CSV shot. To be sure of keeping the order, name it with `--order`.
+- If it keeps the order, the first frame keeps its own angles and the others follow on from them, so
+  a rig starts where it did. It starts as for a CSV shot only if that frame is near enough to gimbal
+  lock to be moved onto it, or if an angle would otherwise pass 10^9.
 - If the file has no jumps and its order is permitted, its own order and angles are written, unless
   the planned move strays strictly less beyond the swing limit, added up over the shot.
 

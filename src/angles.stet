@@ -105,6 +105,15 @@ pub fn Angles.first_facing(self, neighbor: Angles, order: Order) -> Degrees {
   if (@middle > 0) == order.is_cyclic { neighbor.first - half } else { neighbor.first + half }
 }
 
+// Returns the angles that are as far from `to`, on each axis, as these are from `from`.
+pub fn Angles.shifted(self, from: Angles, to: Angles) -> Angles {
+  Angles {
+    first: to.first + (@first - from.first),
+    middle: to.middle + (@middle - from.middle),
+    last: to.last + (@last - from.last),
+  }
+}
+
 // Returns how far `on_pole` turns the camera.
 pub fn Angles.distance_to_pole(self) -> Degrees { quarter_turn - @middle.abs() }
 

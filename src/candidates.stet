@@ -23,13 +23,17 @@ pub fn for_each_frame(shot: Shot, order: Order, tolerance: Tolerance) -> List<Li
   choices
 }
 
+pub fn can_reach_pole(usual: Angles, tolerance: Tolerance) -> Bool {
+  usual.distance_to_pole() + rounding_allowance <= tolerance
+}
+
 // The frames from `start` up to `end` can all be moved onto a pole, within the tolerance.
 data LockedRun { start: Size, end: Size }
 
 fn locked_runs(usual: [Angles], tolerance: Tolerance) -> List<LockedRun> {
   var runs = List<LockedRun>()
   for at, angles in usual {
-    if angles.distance_to_pole() + rounding_allowance > tolerance { continue }
+    if not can_reach_pole(angles, tolerance) { continue }
     if edit runs.last() is some(run) and run.end == at {
       run.end = at + 1
     } else {

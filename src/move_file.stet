@@ -5,7 +5,7 @@ import ./old_module { OldKey, OldMove }
 import ./playback
 import ./shot { Frame, Pose, Shot, max_frame }
 
-const max_angle: Degrees = 1_000_000_000
+pub const max_angle: Degrees = 1_000_000_000
 
 // The title and the order come before the keys.
 const first_key_line = 3

@@ -1,8 +1,9 @@
 // Chooses the move to write in place of a move file that already exists.
 import ./angles { Degrees, Order, half_turn, within_half_turn }
+import ./candidates
 import ./check { Finding, excess, is_clean, total_beyond }
 import ./move { Key, Move, has_frames_of }
-import ./move_file { MoveFile }
+import ./move_file { MoveFile, max_angle }
 import ./planner
 import ./playback { Limits, SwingLimit }
 import ./shot { Frame, Shot }
@@ -135,14 +136,40 @@ fn choose(
 
   // Rigs are set up for the file's order.
   if is_permitted {
-    same_order = planner.plan(intended, [file.order], limits)
+    same_order = plan(file, intended, [file.order], limits)
     if not check.has_swings(same_order, intended, limits.swing) { return same_order }
   }
 
-  planned = planner.plan(intended, permitted, limits)
+  planned = plan(file, intended, permitted, limits)
   if not may_stay { return planned }
   after = check.of_move(planned, intended, limits.swing)
   if excess(after, limits.swing) < excess(before, limits.swing) { planned } else { unchanged(file) }
+}
+
+// Plans a move, and if that's in the file's order, starts it from the file's own first angles. The
+// others follow on from those, so the motion is the one that was planned.
+fn plan(file: MoveFile, intended: Shot, permitted: [Order], limits: Limits) -> Move {
+  require permitted.size > 0
+  claim permitted.has(result.order) and has_frames_of(result, intended) and result.places == 3
+
+  planned = planner.plan(intended, permitted, limits)
+  (usual, own) = (planned.keys[0].angles, file.keys[0].angles)
+  if planned.order != file.order or candidates.can_reach_pole(usual, limits.tolerance) {
+    return planned
+  }
+
+  // Off the pole, the file's angles are the usual ones or their flip, give or take whole turns.
+  is_flipped = own.unwrapped(usual).middle != usual.middle
+  followed = planned.keys.map(key => {
+    if is_flipped {
+      key.angles.flipped().shifted(usual.flipped(), own)
+    } else {
+      key.angles.shifted(usual, own)
+    }
+  })
+
+  fits = followed.all(stored => stored.columns(file.order).all(angle => angle.abs() <= max_angle))
+  if fits { Move.new(intended, file.order, followed) } else { planned }
 }
 
 fn unchanged(file: MoveFile) -> Move {

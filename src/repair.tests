@@ -119,13 +119,35 @@ fn reported_excess(move: Move, file: MoveFile, limits: Limits) -> Degrees {
   played.swings(limits.swing).sum(step => step.deviation - limits.swing)
 }
 
-// The rules as the ticket words them, with every move played through the old reader.
+// Takes the planned steps one by one from the file's first angles. On the far side of the pole, the
+// middle angle runs backward.
+fn slow_restart(planned: Move, file: MoveFile, limits: Limits) -> Move {
+  own = file.keys[0].angles
+  off_pole = (own.middle.units.floor_mod(180_000) - 90_000).abs()
+  if planned.order != file.order or off_pole + 2 <= limits.tolerance.units { return planned }
+
+  sign = if F64(own.middle).to_radians().cos() > 0.0 { 1 } else { -1 }
+  var stored: List<Angles> = [own]
+  for at in 1..planned.keys.size {
+    (from, to, last) = (planned.keys[at - 1].angles, planned.keys[at].angles, stored[at - 1])
+    stored.push(Angles {
+      first: last.first + to.first - from.first,
+      middle: last.middle + (to.middle - from.middle) * sign,
+      last: last.last + to.last - from.last,
+    })
+  }
+
+  Move.new(file.shot, file.order, stored)
+}
+
+// The rules as the tickets word them, with every move played through the old reader.
 fn slow_repair(file: MoveFile, permitted: [Order], limits: Limits) -> Move {
   var planned = planner.plan(intended_by(file, limits), [file.order], limits)
   if not permitted.has(file.order) or reported_excess(planned, file, limits) > 0 {
     planned = planner.plan(intended_by(file, limits), permitted, limits)
   }
 
+  planned = slow_restart(planned, file, limits)
   own = Move.new(file.shot, file.order, file.keys.map(key => key.angles))
   has_jumps = own.keys != file.keys
   if has_jumps or not permitted.has(file.order) { return planned }
@@ -143,6 +165,29 @@ test "any file is repaired as the slow version does it" (
   for permitted in choices {
     expect repaired(file, permitted, limits) == slow_repair(file, permitted, limits)
   }
+}
+
+test "a repair starts from the usual angles if one would otherwise pass 10^9" {
+  (before, after) = each(("", " 0.000 0.000"), ("0.000 ", " 0.000"), ("0.000 0.000 ", ""))
+  sign = each(1, -1)
+
+  // 10^9 is 80° short of a whole turn.
+  (given, expected): ([Degrees; 2], [Degrees; 2]) = each(
+    ([999_999_999, -80], [999_999_999, 1_000_000_000]),
+    ([999_999_999, -79.999], [-81, -79.999]),
+  )
+
+  [lines, mended] = [given, expected].map(([start, end]) => {
+    "1 {before}{start * sign}{after}\n2 {before}{end * sign}{after}\n"
+  }) else panic("there are two files")
+
+  expect repaired(file_of(:xyz, lines)).file_text() == "camera-move 1\norder xyz\n{mended}"
+}
+
+test "or if its first frame is near enough to gimbal lock to be moved onto it" {
+  (tilt, start) = each(("89.991", 720), ("89.992", 0), ("90.008", 180), ("90.009", 720))
+  file = file_of(:xyz, "1 0 {tilt} 720\n2 0 {tilt} 1\n")
+  expect repaired(file).keys[0].angles.last.abs() == Degrees(start)
 }
 
 // Far enough from 10^9° that none of these files can reach it.
