@@ -11,9 +11,10 @@ import unittest
 
 sys.dont_write_bytecode = True
 sys.path.insert(0, str(pathlib.Path(__file__).resolve().parent.parent / "legacy"))
-from camera_move import multiply, to_orientation
+from camera_move import ORDERS, multiply, to_orientation
 
 FRAMES = int(os.environ.get("TIMED_FRAMES", 4_320))  # Three minutes. An hour is 86,400.
+DRAWN_SHOTS = int(os.environ.get("DRAWN_SHOTS", 20))
 
 
 def ordinary():
@@ -24,8 +25,13 @@ def ordinary():
         orientation = multiply(orientation, to_orientation(rates, "xyz"))
 
 
-def pan(tilt, stride):
-    return (to_orientation((0, tilt, frame * stride), "xyz") for frame in range(FRAMES))
+def pan(tilt, stride, noise=0, order="xyz"):
+    """Yields a camera that's tilted about the order's middle axis, and pans about its last."""
+    gauss = random.Random(2).gauss
+    for frame in range(FRAMES):
+        angles = [(0, tilt, frame * stride)[order.index(axis)] for axis in "xyz"]
+        shake = to_orientation([gauss(0, noise) for _ in range(3)], "xyz")
+        yield multiply(to_orientation(angles, order), shake)
 
 
 def save(name, orientations):
@@ -63,6 +69,19 @@ class Speed(unittest.TestCase):
 
     def test_a_slow_pan_in_whole_degrees(self):
         self.assert_quick(pan(89, 0.2), "--places 0 --tolerance 2 --swing 1")
+
+    def test_any_pan_that_can_be_moved_onto_the_pole(self):
+        choice = random.Random(3).choice
+        for _ in range(DRAWN_SHOTS):
+            # A step is hardest to judge when moving it onto the pole all but makes it a swing.
+            tolerance, swing = choice([(0.01, 0.1), (0.01, 0.005), (0.2, 0.1), (2, 1), (2, 0.1)])
+            distance = min(swing, tolerance / 2) * choice([0, 0.5, 0.85, 0.9, 0.995, 1, 1.005])
+            tilt = choice([90, -90]) + choice([distance, -distance])
+            stride = choice([0, 0.2, 1, 30, 170, 180])
+            noise = tolerance * choice([0, 0, 0.003, 0.03, 0.3])
+            order, options = choice(ORDERS), f"--tolerance {tolerance} --swing {swing}"
+            with self.subTest(tilt=tilt, stride=stride, noise=noise, order=order, options=options):
+                self.assert_quick(pan(tilt, stride, noise, order), options)
 
 
 unittest.main()
