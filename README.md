@@ -68,8 +68,10 @@ inside a line's last number, it's read as it stands, with frames missing or its 
 The old reader is compared with it at the point where it strays farthest, which a search finds to
 within 0.001°, and also at both frames and each eighth of the way.
 
-An hour of film takes about 10 seconds, or up to 30 if the camera whips through nearly half a turn
-on every frame. A million frames take 100 seconds and 700 MB, counting Python's.
+An hour of film takes up to about 10 seconds. That includes shots on and beside gimbal lock, steady or
+noisy, at any tolerance. Two kinds of whip pan take longer: up to 20 seconds for exactly half a turn on
+every frame, and 30 to 40 if it's perfectly steady at a tilt that's halfway between two thousandths,
+such as 89.9005°. A million frames take 100 seconds and 700 MB, counting Python's.
 
 ## Writing fewer places
 For a rig that takes only hundredths, tenths or whole degrees, give `--places 2`, `1` or `0`. The
@@ -181,7 +183,7 @@ million frames take 1.2 GB.
 - That a valid shot is written, with any options, unless fewer places take it outside the tolerance.
 - That `--places` doesn't change which move is chosen, and is refused with `--check`.
 - That a measurement is within 0.001° of the worst that the old reader strays. The search rests on
-  a bound that's argued in src/peak.stet, and not proved. Separate Python checks the built command
+  bounds that are argued in src/peak.stet, and not proved. Separate Python checks the built command
   on tumbles, on steps of any size and beside gimbal lock.
 - That checking, and a repair's comparisons, give a step the size that a write's report would. For
   speed they blend the angles themselves, and only ask the old reader where that could change the

@@ -3,7 +3,7 @@
 import math { tau }
 import vectors { Vec3 }
 import extra/space { Quat }
-import ./angles { Angles, Order }
+import ./angles { Angles, Degrees, Order }
 import ./orientation { Orientation, agree_in_sign, degrees_between }
 
 // A step from one frame to the next is sampled at both ends, and at each eighth between them.
@@ -29,8 +29,21 @@ fn turned(start: Orientation, vector: Vec3<F64>, share: F64) -> Orientation {
 pub fn Turn.at(self, share: F64) -> Orientation { turned(@start, @vector, share) }
 pub fn Turn.degrees(self) -> F64 { @vector.length().to_degrees() }
 
+// Returns how fast it turns, in radians a step about the world's axes.
+pub fn Turn.velocity(self) -> Vec3<F64> { @start.rotate(@vector) }
+
+// Returns true if blending these angles goes the same way round. Otherwise it strays by 180°.
+fn Turn.is_followed_by(self, start: Angles, end: Angles, order: Order) -> Bool {
+  agree_in_sign(start.blend(end, 0.0, order), @eighths[0])
+    == agree_in_sign(start.blend(end, 1.0, order), @eighths[sample_count - 1])
+}
+
 // There's one turn, or two if either way round will do.
-pub type Motion { pub readonly turns: List<Turn>, is_directed_half_turn: Bool = false }
+pub type Motion {
+  pub readonly turns: List<Turn>,
+  pub readonly degrees: Degrees,  // how far the camera turns, the shorter way
+  is_directed_half_turn: Bool = false,
+}
 
 pub fn Motion.between(start: Orientation, end: Orientation) -> Motion {
   vector = start.inverse().times(end).to_rotation_vector()
@@ -39,7 +52,7 @@ pub fn Motion.between(start: Orientation, end: Orientation) -> Motion {
     turns.push(Turn(start, vector.scale(1.0 - tau / vector.length())))
   }
 
-  Motion { turns }
+  Motion { turns, degrees: angles.rounded(vector.length().to_degrees()) }
 }
 
 // The same, but half a turn has to go the way that takes the quaternion `start` to `end`, and not
@@ -49,18 +62,22 @@ pub fn Motion.directed(start: Orientation, end: Orientation) -> Motion {
   either = Motion.between(start, end)
   [one, other] = either.turns else return either
   turn = if agree_in_sign(one.at(1.0), end) { one } else { other }
-  Motion { turns: [turn], is_directed_half_turn: true }
+  Motion { turns: [turn], degrees: either.degrees, is_directed_half_turn: true }
 }
 
 // Returns true if this is a directed half turn, and blending these angles goes the other way round.
 pub fn Motion.is_reversed_by(self, start: Angles, end: Angles, order: Order) -> Bool {
-  @is_directed_half_turn
-    and agree_in_sign(start.blend(end, 0.0, order), @turns[0].at(0.0))
-      != agree_in_sign(start.blend(end, 1.0, order), @turns[0].at(1.0))
+  @is_directed_half_turn and not @turns[0].is_followed_by(start, end, order)
 }
 
-// Returns how far the camera turns.
-pub fn Motion.degrees(self) -> F64 { @turns[0].degrees() }
+// Returns the turn that blending these angles strays least from.
+pub fn Motion.nearest_turn(self, start: Angles, end: Angles, order: Order) -> read Turn {
+  if @turns is [one, other] and not one.is_followed_by(start, end, order) {
+    other
+  } else {
+    @turns[0]
+  }
+}
 
 // Returns the deviation from this motion, given a way to measure it from one turn.
 pub fn Motion.deviation_by(self, measure: fn(Turn) -> F64) -> F64 {
@@ -74,6 +91,11 @@ pub fn Motion.deviation(self, seen: [Orientation]) -> F64 {
   require seen.size == sample_count
 
   @deviation_by(turn => widest_gap(turn.eighths, seen))
+}
+
+// Returns how far `seen` is from this motion's halfway point, which is one of those samples.
+pub fn Motion.deviation_halfway(self, seen: Orientation) -> F64 {
+  @deviation_by(turn => degrees_between(turn.eighths[sample_count / 2], seen))
 }
 
 pub fn widest_gap(path: [Orientation], seen: [Orientation]) -> F64 {

@@ -1,5 +1,5 @@
 // Finds where a straight blend of angles strays farthest from an even turn.
-import ./angles { Angles, Order }
+import ./angles { Angles, Degrees, Order }
 import ./motion { Turn }
 import ./orientation { degrees_between }
 
@@ -7,23 +7,51 @@ import ./orientation { degrees_between }
 // 0.0005°, so together they stay under the report's last digit.
 const precision = 0.0004
 
+// Angles.blend is within this many degrees of the old reader, even for angles near 10^9.
+pub const blend_error = 0.00001
+
 // The blend is `gap` degrees from the turn at `share` of the way through the step.
 pub data Sample { share: F64, gap: F64 }
+
+// Returns false if no gap rounds to more than `size`, however it's sampled. Where the gap hardly
+// changes, that's much quicker to show than where the peak is.
+pub fn may_round_above(
+  start: Angles,
+  end: Angles,
+  order: Order,
+  intended: Turn,
+  size: Degrees,
+) -> Bool {
+  exceeds(start, end, order, intended, F64(size) + 0.0005 - 2.0 * blend_error, slack: blend_error)
+}
+
+// Returns the share of the step at which it peaks, or none if the peak rounds as one of the ends
+// does.
+pub fn above_ends(start: Angles, end: Angles, order: Order, intended: Turn) -> F64? {
+  worst =
+    wider(sample_at(0.0, start, end, order, intended), sample_at(1.0, start, end, order, intended))
+  size = angles.rounded(worst.gap - blend_error)
+  if not may_round_above(start, end, order, intended, size) { return none }
+  find(start, end, order, intended).share
+}
 
 // Returns the sample at the peak. Each span of the step is halved until it can't hide anything
 // worse than what's been seen.
 pub fn find(start: Angles, end: Angles, order: Order, intended: Turn) -> Sample {
-  sweep = F64(start.distance_to(end)) + intended.degrees()
+  (rough, close) = (Pace.rough(start, end, intended), Pace.close(start, end, order, intended))
   first = sample_at(0.0, start, end, order, intended)
   last = sample_at(1.0, start, end, order, intended)
 
-  var worst = if last.gap > first.gap { last } else { first }
+  var worst = wider(first, last)
   var spans = Deque<(Sample, Sample)>()
   spans.push_back((first, last))
   while spans.pop_front() is some((left, right)) {
-    if ceiling(left, right, sweep) <= worst.gap + precision { continue }
+    if ceiling(left, right, rough) <= worst.gap + precision { continue }
+
+    // Allowing `precision` here too would stop on another sample, and change some reports.
+    if ceiling(left, right, close) <= worst.gap - blend_error { continue }
     middle = sample_at((left.share + right.share) / 2.0, start, end, order, intended)
-    if middle.gap > worst.gap { worst = middle }
+    worst = wider(worst, middle)
     spans.push_back((left, middle))
     spans.push_back((middle, right))
   }
@@ -31,17 +59,24 @@ pub fn find(start: Angles, end: Angles, order: Order, intended: Turn) -> Sample 
   worst
 }
 
-// Returns true if a gap is wider than `limit`. Otherwise the peak is at most `precision` above it.
+// Returns true if a gap is wider than `limit`. Otherwise the peak is at most `slack` above it.
 // That's much quicker to settle than where the peak is.
-pub fn exceeds(start: Angles, end: Angles, order: Order, intended: Turn, limit: F64) -> Bool {
-  sweep = F64(start.distance_to(end)) + intended.degrees()
+pub fn exceeds(
+  start: Angles,
+  end: Angles,
+  order: Order,
+  intended: Turn,
+  limit: F64,
+  slack: F64 = precision,
+) -> Bool {
+  pace = Pace.close(start, end, order, intended)
   var spans: List<(Sample, Sample)> = [
     (sample_at(0.0, start, end, order, intended), sample_at(1.0, start, end, order, intended)),
   ]
 
   while spans.pop() is some((left, right)) {
     if max(left.gap, right.gap) > limit { return true }
-    if ceiling(left, right, sweep) <= limit + precision { continue }
+    if ceiling(left, right, pace) <= limit + slack { continue }
     middle = sample_at((left.share + right.share) / 2.0, start, end, order, intended)
     spans.push((left, middle))
     spans.push((middle, right))
@@ -54,20 +89,42 @@ fn sample_at(share: F64, start: Angles, end: Angles, order: Order, intended: Tur
   Sample { share, gap: degrees_between(intended.at(share), start.blend(end, share, order)) }
 }
 
-// Returns a gap that can't be exceeded between two samples. `sweep` is the degrees that the three
-// angles and the intended turn cover in the whole step, added up.
-//
-// The gap is the size of a quaternion that's a product of those four even turns. If they cover r
-// radians in the span, its second derivative is at most (r / 2)², so it stays within r² / 32 of
-// the chord between its ends. No point on that chord has a wider gap than both ends have, unless
-// it passes through 180°.
-fn ceiling(left: Sample, right: Sample, sweep: F64) -> F64 {
-  covered = sweep * (right.share - left.share)
+fn wider(a: Sample, b: Sample) -> Sample {
+  if b.gap > a.gap { b } else { a }
+}
 
-  // The gap changes by at most `covered`. A plain spin meets that exactly, so allow for rounding.
-  could_reach_half_turn = (left.gap + right.gap + covered) / 2.0 >= 180.0 - precision
+// The gap is the size of a quaternion, which takes the intended turn to the blend. Over a step, the
+// gap changes by at most `speed` degrees, and the quaternion's second derivative is at most `bend`.
+data Pace { speed: F64, bend: F64 }
+
+// The quaternion is a product of four even turns: the three angles and the intended turn. If they
+// cover r radians in all, its second derivative is at most (r / 2)².
+fn Pace.rough(start: Angles, end: Angles, intended: Turn) -> Pace {
+  speed = F64(start.distance_to(end)) + intended.degrees()
+  Pace { speed, bend: (speed.to_radians() / 2.0).powi(2) }
+}
+
+// Those turns nearly cancel if the blend follows the intended one, however far two angles spin
+// beside a pole. If the intended velocity is w, and the blend's is w + d, the quaternion's second
+// derivative is as large as d' / 2 + d² / 4 + d × w / 2.
+fn Pace.close(start: Angles, end: Angles, order: Order, intended: Turn) -> Pace {
+  rough = Pace.rough(start, end, intended)
+  (velocity, acceleration) = (intended.velocity(), start.acceleration(end))
+  drift = (start.velocity(end, 0.5, order) - velocity).length() + acceleration / 2.0
+  bend = acceleration / 2.0 + drift.powi(2) / 4.0 + drift * velocity.length() / 2.0
+  Pace { speed: min(drift.to_degrees(), rough.speed), bend: min(bend, rough.bend) }
+}
+
+// Returns a gap that can't be exceeded between two samples. In a span of width h, the quaternion
+// stays within bend × h² / 8 of the chord between its ends. No point on that chord has a wider gap
+// than both ends have, unless it passes through 180°.
+fn ceiling(left: Sample, right: Sample, pace: Pace) -> F64 {
+  width = right.share - left.share
+
+  // A plain spin changes the gap at the full speed, so allow for rounding.
+  could_reach_half_turn = (left.gap + right.gap + pace.speed * width) / 2.0 >= 180.0 - precision
   if could_reach_half_turn { return 180.0 }
 
-  off_chord = min(covered.to_radians().powi(2) / 32.0, 1.0)
+  off_chord = min(pace.bend * width.powi(2) / 8.0, 1.0)
   max(left.gap, right.gap) + 2.0 * off_chord.asin().to_degrees()
 }

@@ -1,5 +1,6 @@
 import ./angles { Degrees }
 import ./motion { Motion }
+import ./samples { xyz }
 
 type Stride = Degrees where -180 <= it <= 180
 
@@ -16,6 +17,25 @@ fn turns_between(start: Angles, end: Angles, order: Order) -> List<Turn> {
   Motion.between(start.blend(end, 0.0, order), start.blend(end, 1.0, order)).turns
 }
 
+// The search with only the rough pace to go by.
+fn plain_find(start: Angles, end: Angles, order: Order, turn: Turn) -> Sample {
+  var spans: List<(F64, F64)> = [(0.0, 1.0)], at = 0
+  var worst = sample_at(0.0, start, end, order, turn)
+  while spans.get(at) is some((from, to)) {
+    (left, right) =
+      (sample_at(from, start, end, order, turn), sample_at(to, start, end, order, turn))
+    if right.gap > worst.gap { worst = right }
+    at += 1
+    if ceiling(left, right, Pace.rough(start, end, turn)) > worst.gap + 0.0004 {
+      middle = sample_at((from + to) / 2.0, start, end, order, turn)
+      if middle.gap > worst.gap { worst = middle }
+      spans += [(from, middle.share), (middle.share, to)]
+    }
+  }
+
+  worst
+}
+
 fn expect_peak_is_found(start: Angles, end: Angles, order: Order) {
   for turn in turns_between(start, end, order) {
     found = sample_at(find(start, end, order, turn).share, start, end, order, turn)
@@ -28,6 +48,12 @@ fn expect_peak_is_found(start: Angles, end: Angles, order: Order) {
 
     expect exceeds(start, end, order, turn, found.gap - 0.00041)
     expect not exceeds(start, end, order, turn, found.gap + 0.00041)
+
+    // The shortcuts change no figure.
+    expect found == plain_find(start, end, order, turn)
+    shares = [0.0, 1.0, above_ends(start, end, order, turn) else 0.0]
+    expect shares.map(share => angles.rounded(sample_at(share, start, end, order, turn).gap)).max()
+      == angles.rounded(found.gap)
   }
 }
 
@@ -65,9 +91,49 @@ test "no gap in a span is above its ceiling" (step: AnyStep, from: u8, halvings:
       sample_at(offset + width * F64(at) / 16.0, start, end, step.order, turn)
     })
 
-    highest = ceiling(samples[0], samples[16], F64(start.distance_to(end)) + turn.degrees())
-    expect samples.all(sample => sample.gap <= highest + 1e-9)
+    for pace in [Pace.rough(start, end, turn), Pace.close(start, end, step.order, turn)] {
+      highest = ceiling(samples[0], samples[16], pace)
+      expect samples.all(sample => sample.gap <= highest + 1e-9)
+    }
   }
+}
+
+// The close pace is much slower than the rough one here, so a missing term would show.
+test "nor beside gimbal lock, or where the frames are a little off the shot" (
+  step: AnyStep,
+  tilts: [i8; 2],
+  errors: [[i8; 3]; 2],
+) {
+  (from, to) = step.ends()
+  grain = each(1, 30)
+  start = Angles { ..from, middle: 90 + Degrees.units(Int(tilts[0]) * grain) }
+  end = Angles { ..to, middle: 90 + Degrees.units(Int(tilts[1]) * grain) }
+  [a, b] = errors.map(([x, y, z]) => xyz(F64(x) * 0.001, F64(y) * 0.001, F64(z) * 0.001))
+    else panic("there are two ends")
+  order = step.order
+  shot =
+    Motion.between(start.blend(end, 0.0, order).times(a), start.blend(end, 1.0, order).times(b))
+  for turn in shot.turns {
+    samples = List.filled_by(65, at => sample_at(F64(at) / 64.0, start, end, order, turn))
+    for width in [2, 8, 64] {
+      for left in 0..64 by width {
+        highest = ceiling(samples[left], samples[left + width], Pace.close(start, end, order, turn))
+        expect samples[left..left + width].all(sample => sample.gap <= highest + 1e-9)
+      }
+    }
+
+    expect find(start, end, order, turn) == plain_find(start, end, order, turn)
+  }
+}
+
+test "a blend's velocity and acceleration are what a close look shows" (step: AnyStep, at: u8) {
+  (start, end) = step.ends()
+  (share, order) = (F64(at) / 256.0, step.order)
+  velocity = start.velocity(end, share, order)
+  (before, after) = (start.blend(end, share - 1e-5, order), start.blend(end, share + 1e-5, order))
+  expect (after.times(before.inverse()).to_rotation_vector().scale(5e4) - velocity).length() < 1e-6
+  expect (start.velocity(end, share + 1e-3, order) - velocity).length() * 1e3
+    <= start.acceleration(end) + 1e-9
 }
 
 test "a gap that grows and shrinks at the full rate is seen to reach 180°, despite rounding" {
@@ -77,5 +143,6 @@ test "a gap that grows and shrinks at the full rate is seen to reach 180°, desp
   offset = 0.5 * 88.0 / 255.0
   left = sample_at(offset, start, end, :xyz, opposite)
   right = sample_at(offset + 0.5, start, end, :xyz, opposite)
-  expect ceiling(left, right, F64(start.distance_to(end)) + opposite.degrees()) == 180.0
+  pace = each(Pace.rough(start, end, opposite), Pace.close(start, end, :xyz, opposite))
+  expect ceiling(left, right, pace) == 180.0
 }

@@ -58,18 +58,35 @@ fn deviation_of(
   limit: SwingLimit,
 ) -> Degrees {
   seen = List.filled_by(sample_count, sample => start.blend(end, share_at(sample), order))
-  var deviation = intended.deviation(seen)
-  if angles.rounded(deviation) <= limit < angles.rounded(deviation * peak_headroom) {
-    at_peak = intended.deviation_by(turn => peak.find(start, end, order, turn).gap)
-    deviation = max(deviation, at_peak)
-  }
+  at_eighths = intended.deviation(seen)
+  size = angles.rounded(at_eighths)
+  if not (size <= limit < angles.rounded(at_eighths * peak_headroom)) { return size }
 
-  angles.rounded(deviation)
+  // A peak up to this size would cost no more than the eighths do.
+  same_cost = min(size - size % deviation_grain + deviation_grain - 0.001, limit)
+  turn = intended.nearest_turn(start, end, order)
+  if not peak.may_round_above(start, end, order, turn, same_cost) { return size }
+  max(size, angles.rounded(peak.find(start, end, order, turn).gap))
 }
 
-fn step_cost(start: Angles, end: Angles, intended: Motion, order: Order, limits: Limits) -> Cost {
-  deviation = deviation_of(start, end, intended, order, limits.swing)
-  outrun = start.longest_step_to(end) - angles.rounded(intended.degrees())
+// How closely a step has been looked at. A closer look takes longer, and never lowers its cost.
+type Look = angles_only | halfway | whole
+
+fn step_cost(
+  start: Angles,
+  end: Angles,
+  intended: Motion,
+  order: Order,
+  limits: Limits,
+  look: Look = :whole,
+) -> Cost {
+  deviation: Degrees = match look {
+    :angles_only => 0
+    :halfway => angles.rounded(intended.deviation_halfway(start.blend(end, 0.5, order)))
+    :whole => deviation_of(start, end, intended, order, limits.swing)
+  }
+
+  outrun = start.longest_step_to(end) - intended.degrees
   Cost {
     reversals: if intended.is_reversed_by(start, end, order) { 1 } else { 0 },
     excess: max(deviation - limits.swing, 0),
@@ -83,34 +100,53 @@ fn step_cost(start: Angles, end: Angles, intended: Motion, order: Order, limits:
 // and `from` is the position of the arrival that comes before it, on the previous frame.
 data Arrival { cost: Cost, angles: Angles, from: Size }
 
+// Beside a pole there are many ways, so only the one that seems cheapest gets a closer look. Once
+// that's one that has been seen whole, no other can beat it.
 fn cheapest_arrival(
   candidate: Angles,
   previous: [Arrival],
-  cost_of_step: fn(Angles, Angles) -> Cost,
+  cost_of_step: fn(Angles, Angles, Look) -> Cost,
 ) -> Arrival {
-  var ways = List<Arrival>()
+  var ways = List<(Arrival, Look)>()
   for from, start in previous {
     for end in candidate.unwrappings(start.angles) {
-      ways.push(Arrival {
-        cost: start.cost.plus(cost_of_step(start.angles, end)),
-        angles: end,
-        from,
-      })
+      cost = start.cost.plus(cost_of_step(start.angles, end, :angles_only))
+      ways.push((Arrival { cost, angles: end, from }, :angles_only))
     }
   }
 
-  cheapest(ways)
+  loop {
+    at = ways.find_min_by(way => way.0.cost) else panic("every frame has a candidate")
+    (way, look) = ways[at]
+    closer: Look = match look {
+      :angles_only => :halfway
+      :halfway => :whole
+      :whole => return way
+    }
+
+    start = previous[way.from]
+    cost = start.cost.plus(cost_of_step(start.angles, way.angles, closer))
+    ways[at] = (Arrival { ..way, cost }, closer)
+  }
 }
 
 fn cheapest(arrivals: [Arrival]) -> Arrival {
   arrivals.min_by(arrival => arrival.cost) else panic("every frame has a candidate")
 }
 
+fn can_beat(arrivals: [Arrival], to_beat: Cost?) -> Bool {
+  rival = to_beat else return true
+  cheapest(arrivals).cost.is_visibly_less(rival)
+}
+
 data Route { order: Order, cost: Cost, angles: List<Angles> }
 
-// Finds the cheapest way through the whole shot's candidates, by Viterbi's algorithm.
-fn cheapest_route(shot: Shot, order: Order, limits: Limits) -> Route {
-  claim result.order == order and result.angles.size == shot.poses.size
+// Finds the cheapest way through the whole shot's candidates, by Viterbi's algorithm. It gives up
+// as soon as that can't cost visibly less than `to_beat`.
+fn cheapest_route(shot: Shot, order: Order, limits: Limits, to_beat: Cost? = none) -> Route? {
+  claim if result is some(route) {
+    route.order == order and route.angles.size == shot.poses.size
+  }
 
   choices = candidates.for_each_frame(shot, order, limits.tolerance)
   var arrivals: List<List<Arrival>> = [
@@ -118,14 +154,16 @@ fn cheapest_route(shot: Shot, order: Order, limits: Limits) -> Route {
   ]
 
   for at in 1..choices.size {
+    if not can_beat(arrivals[at - 1], to_beat) { return none }
     intended = shot.motion_to(at)
     arrivals.push(choices[at].map(candidate => {
-      cheapest_arrival(candidate, arrivals[at - 1], (start, end) => {
-        step_cost(start, end, intended, order, limits)
+      cheapest_arrival(candidate, arrivals[at - 1], (start, end, look) => {
+        step_cost(start, end, intended, order, limits, look)
       })
     }))
   }
 
+  if not can_beat(arrivals[arrivals.size - 1], to_beat) { return none }
   finish = cheapest(arrivals[arrivals.size - 1])
   var chosen = List.filled(arrivals.size, finish.angles), from = finish.from
   for at in reverse 0..arrivals.size - 1 {
@@ -142,10 +180,9 @@ pub fn plan(shot: Shot, permitted: [Order], limits: Limits) -> Move {
   claim permitted.has(result.order)
   claim has_frames_of(result, shot) and result.places == 3
 
-  var best = cheapest_route(shot, permitted[0], limits)
+  var best = cheapest_route(shot, permitted[0], limits) else panic("it has nothing to beat")
   for order in permitted[1..] {
-    route = cheapest_route(shot, order, limits)
-    if route.cost.is_visibly_less(best.cost) { best = route }
+    if cheapest_route(shot, order, limits, best.cost) is some(route) { best = route }
   }
 
   Move.new(shot, best.order, best.angles)

@@ -56,7 +56,7 @@ test "the cheapest route is found, as trying every one shows" (frames: [[i8; 3];
     choices[3].map(d => total_cost(shot, [a, b, c, d], order))
   })))
 
-  route = cheapest_route(shot, order, Limits {})
+  route = cheapest_route(shot, order, Limits {}) else panic("it has nothing to beat")
   expect route.cost == every_cost.min() and route.cost == total_cost(shot, route.angles, order)
 }
 
@@ -194,6 +194,68 @@ test "a frame on the pole doesn't swing if some first angle is well within the l
   swing = least + Degrees.units(least.units / 4) + 0.005
   for tolerance in [playback.default_tolerance, Degrees(reach.abs()) + 0.002] {
     expect play(shot, [order], Limits { tolerance, swing }).swings(swing) == []
+  }
+}
+
+// The planner with no shortcuts, which measures every step between candidates in every order.
+fn plain_plan(shot: Shot, permitted: [Order], limits: Limits) -> Move {
+  routes = permitted.map(order => plain_route(shot, order, limits))
+  best = routes.min_by(route => Cost { ..route.cost, twist: 0 }) else panic("one is permitted")
+  Move.new(shot, best.order, best.angles)
+}
+
+fn plain_route(shot: Shot, order: Order, limits: Limits) -> Route {
+  choices = candidates.for_each_frame(shot, order, limits.tolerance)
+  var routes = choices[0].map(start => Route { order, cost: Cost {}, angles: [start] })
+  for at in 1..choices.size {
+    routes = choices[at].map(candidate => {
+      longer = routes.flat_map(route => candidate.unwrappings(route.angles[at - 1]).map(end => {
+        cost = plain_cost(route.angles[at - 1], end, shot.motion_to(at), order, limits)
+        Route { order, cost: route.cost.plus(cost), angles: route.angles + [end] }
+      }))
+
+      longer.min_by(route => route.cost) else panic("every frame has a candidate")
+    })
+  }
+
+  routes.min_by(route => route.cost) else panic("every frame has a candidate")
+}
+
+fn plain_cost(start: Angles, end: Angles, intended: Motion, order: Order, limits: Limits) -> Cost {
+  var gap = intended.deviation(List.filled_by(9, at => start.blend(end, F64(at) / 8.0, order)))
+  if angles.rounded(gap) <= limits.swing < angles.rounded(gap * 1.2) {
+    gap = max(gap, intended.deviation_by(turn => peak.find(start, end, order, turn).gap))
+  }
+
+  Cost {
+    ..step_cost(start, end, intended, order, limits, :angles_only),
+    excess: max(angles.rounded(gap) - limits.swing, 0),
+    deviation: angles.rounded(gap).units / 10,
+  }
+}
+
+type Pace = Int where 0 <= it <= 18
+
+test "a pan beside the pole gets the move that it would with no shortcuts" (
+  distance: u8,
+  pace: Pace,
+  shakes: [[i8; 3]; 4],
+  is_directed: [Bool; 3],
+  permitted: [Order; 3],
+) {
+  // The limit is often just what moving a frame onto the pole comes to.
+  tilt = 90.0 - F64(distance) * 0.0005
+  swing = Degrees.units(Int(distance) / 2) + each(0, 0.005)
+  noise = each(0.0, 0.0002)
+  shot = shot_of(List.filled_by(4, at => {
+    [x, y, z] = shakes[at]
+    turned(permitted[1], 0.0, tilt, F64(at * pace * 10))
+      .times(xyz(F64(x) * noise, F64(y) * noise, F64(z) * noise))
+  })).with_directed_steps(is_directed)
+
+  limits = Limits { tolerance: 0.2, swing }
+  for orders in [permitted[1..2], permitted[..]] {
+    expect plan(shot, orders, limits) == plain_plan(shot, orders, limits)
   }
 }
 

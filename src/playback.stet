@@ -4,7 +4,7 @@ import ./motion { Motion, Turn, sample_count, share_at }
 import ./move { Key, Move, has_frames_of }
 import ./old_module { OldKey, OldMove }
 import ./orientation { degrees_between }
-import ./peak
+import ./peak { blend_error }
 import ./shot { Frame, Pose, Shot }
 
 // Rounding three angles can turn the camera by 0.0015°, so no writer could promise less than this.
@@ -195,7 +195,10 @@ fn play_step(played: OldMove, order: Order, start: Key, end: Key, intended: Turn
 // didn't blend as the search expects.
 fn times_to_play(order: Order, start: Key, end: Key, intended: Turn) -> List<F64> {
   var shares = List.filled_by(sample_count, share_at)
-  shares.push(peak.find(start.angles, end.angles, order, intended).share)
+  if peak.above_ends(start.angles, end.angles, order, intended) is some(share) {
+    shares.push(share)
+  }
+
   shares.map(share => F64(start.frame) + F64(end.frame - start.frame) * share)
 }
 
@@ -203,9 +206,6 @@ fn times_to_play(order: Order, start: Key, end: Key, intended: Turn) -> List<F64
 fn share_of(time: F64, start: Key, end: Key) -> F64 {
   (time - F64(start.frame)) / F64(end.frame - start.frame)
 }
-
-// Angles.blend is within this many degrees of the old reader, even for angles near 10^9.
-const blend_error = 0.00001
 
 // Returns the deviation that `verify` would give a step, if that's over the limit. Python takes
 // most of a run's time, so the old reader is only asked where it could change the last digit.

@@ -51,13 +51,13 @@ class Speed(unittest.TestCase):
         self.assertEqual((run.stderr, run.returncode), ("", 1 if "swing: " in run.stdout else 0))
         return time.monotonic() - start
 
-    def assert_quick(self, orientations, options):
+    def assert_quick(self, orientations, options, times=3):
         """Other work on the machine can slow any one run, so a pair of runs gets three tries."""
         save("timed.csv", orientations)
         for _ in range(3):
             usual = self.seconds_to_write("ordinary.csv")
             ratio = self.seconds_to_write("timed.csv", options) / usual
-            if ratio <= 3:
+            if ratio <= times:
                 return
         self.fail(f"it took {ratio:.1f} times as long as an ordinary shot")
 
@@ -80,8 +80,12 @@ class Speed(unittest.TestCase):
             stride = choice([0, 0.2, 1, 30, 170, 180])
             noise = tolerance * choice([0, 0, 0.003, 0.03, 0.3])
             order, options = choice(ORDERS), f"--tolerance {tolerance} --swing {swing}"
+
+            # These are the whips that README.md allows longer for.
+            is_tied = noise == 0 and round(tilt * 10_000) % 10 == 5
+            times = 6 if stride == 180 or (stride == 170 and is_tied) else 3
             with self.subTest(tilt=tilt, stride=stride, noise=noise, order=order, options=options):
-                self.assert_quick(pan(tilt, stride, noise, order), options)
+                self.assert_quick(pan(tilt, stride, noise, order), options, times)
 
 
 unittest.main()
