@@ -669,3 +669,48 @@ test "and leaves it the whole turns that it had" with scenarios {
     expect_lines("{start}3 0.000 0.000 722.000\n")
   })
 }
+
+// The second frame is 0.19° from the pole.
+const near_miss = """
+  1,-0.398153751636,-0.565365493269,-0.425171592936,0.584007333549
+  2,0.220619116466,-0.672514224946,0.222026359484,0.670638589994
+  """
+
+test "a frame stays off the pole if rounding it there would take it outside a wide tolerance"
+    with scenarios {
+  with_tool(() => {
+    stdout = """
+      2 frames, axis order xyz
+      worst error on a frame: 0.050° (tolerance 0.200°)
+      worst error found between frames: 0.283° (swing limit 0.100°)
+      1 swing
+      swing: frames 1 to 2, 0.283°
+
+      """
+    expect write_rows(near_miss, "--order xyz --places 1 --tolerance 0.2")
+      == CommandResult { exit_code: 1, stdout }
+    expect_lines("1 -91.0 87.3 160.2\n2 -18.6 90.2 124.9\n")
+  })
+}
+
+test "a shot beside the pole whose usual move fits still gets that one" with scenarios {
+  with_tool(() => {
+    rows = """
+      1,0.012351479545,-0.706381843179,0.012329940937,0.707615789208
+      2,0.006175974935,-0.706462543991,0.006165205221,0.707696630991
+      3,0.000000000000,-0.706489444944,0.000000000000,0.707723578937
+      4,-0.006175974935,-0.706462543991,-0.006165205221,0.707696630991
+      5,-0.012351479545,-0.706381843179,-0.012329940937,0.707615789208
+      """
+    expect write_rows(rows, "--places 1 --tolerance 0.2")
+      == CommandResult { stdout: exact_report(5, :xyz, 0.2) }
+    expect_lines("""
+      1 0.0 89.9 178.0
+      2 0.0 89.9 179.0
+      3 0.0 89.9 180.0
+      4 0.0 89.9 181.0
+      5 0.0 89.9 182.0
+
+      """)
+  })
+}
