@@ -714,3 +714,59 @@ test "a shot beside the pole whose usual move fits still gets that one" with sce
       """)
   })
 }
+
+type FewerPlaces = Int where 0 <= it <= 2
+
+// Either it's well off the pole, or it's `inside` hundredths of the tolerance short of the farthest
+// that can be moved onto it.
+data EdgeFrame { first: i16, last: i16, inside: u8, is_well_off: Bool }
+
+fn EdgeFrame.angles(self, tolerance: Degrees) -> Angles {
+  edge = tolerance - 0.002 - Degrees.units(tolerance.units * (Int(@inside) % 4) / 100)
+  Angles {
+    first: Degrees.units(Int(@first) * 41_237),
+    middle: 90 - (if @is_well_off { tolerance * 15 } else { edge }),
+    last: Degrees.units(Int(@last) * 72_713),
+  }
+}
+
+test "twice the last digit is always tolerance enough, and no move that fits is changed" (
+  frames: [EdgeFrame; 5],
+  order: Order,
+  places: FewerPlaces,
+  extra: u8,
+) with scenarios {
+  enough: Degrees = [Degrees(2), 0.2, 0.02][places]
+  with_tool(() => {
+    for tolerance in [enough - 0.001, enough, enough + Degrees.units(enough.units * extra / 100)] {
+      var input = "frame,qw,qx,qy,qz\n"
+      for at, frame in frames {
+        stored = frame.angles(tolerance)
+        [x, y, z, w] = stored.blend(stored, 0.0, order).parts
+        input.add("{at},{w},{x},{y},{z}\n")
+      }
+
+      write_file("any.csv", input)
+      options = "--order {order.name} --places {places} --tolerance {tolerance}"
+      ran = run_command("any.csv --out new.move {options}")
+      usual = usual_file(Shot.from_csv(input), order, places, Limits { tolerance })
+      expect (ran.exit_code == 2) == (usual is none and tolerance < enough)
+      if usual is some(text) { expect read_file("new.move") == text }
+    }
+  })
+}
+
+// Returns the planner's move once it's rounded, unless that's outside the tolerance.
+fn usual_file(shot: Shot, order: Order, places: Places, limits: Limits) -> Text? {
+  usual = planner.plan(shot, [order], limits).to_places(places)
+  _ = playback.verify(
+    usual.file_text(),
+    usual,
+    shot,
+    limits.tolerance,
+  ) catch Mismatch(:out_of_tolerance(_)) {
+    return none
+  }
+
+  usual.file_text()
+}
