@@ -1,14 +1,7 @@
 # Notes
 
 ## Open questions about the spec
-- **Should `--places` widen the default tolerance?** It doesn't. If rounding takes a frame outside
-  the tolerance, rule 2 wins and nothing is written. So most shots need a wider `--tolerance` with
-  `--places 1` or `0`, and some do with `2`.
-- **Should the planner leave room for `--places` at gimbal lock?** It doesn't, since the move is to
-  be chosen as it is without the option. So a frame that's moved onto the pole can use up the
-  tolerance and be refused once it's rounded, and a wider tolerance lets more frames be moved.
-- **What if rounding halves away from zero would make a jump?** -0.5 and 179.5 would become -1 and
-  180, which are 181° apart. Rule 3 wins, and the later half goes the other way, here to 179.
+There are none.
 
 ## Rules that must always hold
 1. Every frame number in my shot is in the move file exactly once, and no other is.
@@ -30,6 +23,7 @@
 13. Every frame in my shot is in the move file, or the shot is refused. So no cell may hold a line break.
 14. A repair that keeps my file's order keeps its first frame's angles, unless that frame is near
     enough to gimbal lock to be moved onto it, or an angle would otherwise pass 10^9°.
+15. With 2, 1 or 0 places, no valid shot is refused at a tolerance of at least 0.02, 0.2 or 2.
 
 ## Other rules
 - The tolerance is 0.01° unless `--tolerance` gives another. It's measured as the one turn that takes
@@ -71,11 +65,16 @@
   could be moved onto the pole starts as planned, whether or not that frame is moved.
 
 ### Fewer places
-- `--places` has no say in which move is chosen. Its three-place angles are then rounded, so 0.4996
+- The move is chosen as it is without `--places`. Its three-place angles are then rounded, so 0.4996
   becomes 0.500 and then 1. Zero never has a minus sign.
 - A half goes away from zero, unless that would put it more than 180° from the angle that's written
-  on the frame before. That only happens on a step of exactly 180°.
-- If rounding takes a frame outside the tolerance, the command exits with 2 and names the first such
+  on the frame before. Rule 3 wins there, so -0.5 and 179.5 become -1 and 179. That only happens on a
+  step of exactly 180°.
+- `--places` doesn't widen the default tolerance. So most shots need a wider `--tolerance` with
+  `--places 1` or `0`, and some do with `2`.
+- If rounding takes a frame outside a tolerance that rule 15 covers, the whole move is planned again,
+  perhaps in another order. Then only frames with room left to be rounded are moved onto the pole.
+- If it takes one outside a narrower tolerance, the command exits with 2 and names the first such
   frame. It doesn't look for another move that would have fitted.
 - `--places` is refused with a move file as input, even `--places 3`, and even with `--check`.
 

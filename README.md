@@ -81,9 +81,11 @@ The option is refused if the input is a move file.
 
 **The tolerance still applies.** If rounding takes a frame outside it, nothing is written and the
 exit code is 2. Rounding can turn the camera by as much as about 0.015° with two places, 0.15° with
-one and 1.5° with none, so a shot often needs a wider `--tolerance`, such as 0.02, 0.2 or 2. Even that
-can fail beside gimbal lock, where a frame may use up the tolerance in being moved onto the pole,
-before it's rounded. Another `--order` may avoid that.
+one and 1.5° with none, so a shot often needs a wider `--tolerance`.
+
+**A tolerance of at least 0.02, 0.2 or 2 is always enough,** for two places, one or none. Beside gimbal
+lock, the usual move may use it up in moving a frame onto the pole. Only then is another move planned,
+which leaves room for the rounding. That takes up to twice as long.
 
 Rounding counts toward a swing too, so with one place or none you may want a wider `--swing`. A later
 `--check` can give other sizes, since it takes the rounded angles for the shot.

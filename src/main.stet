@@ -8,6 +8,7 @@ import io
 import system
 import ./angles { Order, Places, all_places }
 import ./check { Finding }
+import ./fewer_places
 import ./move { Move, has_frames_of, is_rounding_of, never_jumps }
 import ./move_file { MoveFile }
 import ./planner
@@ -209,8 +210,13 @@ fn write_move(options: Options, out: Path) -> Bool {
 
   text = input.utf8() else fail io.error(options.shot.path(), :not_utf8)
   original = Shot.from_csv(text) catch e { fail options.refusal("{e}") }
-  var planned = planner.plan(original, permitted, options.limits())
-  if options.places is some(places) { planned = planned.to_places(places) }
+  planned = match options.places {
+    none => planner.plan(original, permitted, options.limits())
+    some(places) => fewer_places.plan(original, permitted, options.limits(), places) catch e {
+      fail options.refusal("nothing was written, because {e}")
+    }
+  }
+
   save_and_report(options, out, planned, original, none)
 }
 

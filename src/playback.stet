@@ -126,6 +126,23 @@ pub fn verify(text: Str, move: Move, shot: Shot, tolerance: Tolerance) -> Playba
   }
 }
 
+// Returns true if `verify` would find every frame within the tolerance. The old reader is only
+// asked if some frame is near that, or beyond it.
+pub fn is_within_tolerance(move: Move, shot: Shot, tolerance: Tolerance) -> Bool {
+  proved require has_frames_of(move, shot)
+
+  var worst = 0.0
+  for at, key in move.keys {
+    stored = key.angles.blend(key.angles, 0.0, move.order)
+    worst = max(worst, degrees_between(stored, shot.poses[at].orientation))
+  }
+
+  if worst + blend_error <= F64(tolerance) { return true }
+  played = OldMove.read(move.file_text())
+  _ = play_frames(played, shot, tolerance) catch :out_of_tolerance(_) { return false }
+  true
+}
+
 fn keys_as_floats(move: Move) -> List<OldKey> {
   move.keys.map(key => {
     [x, y, z] = key.angles.columns(move.order)

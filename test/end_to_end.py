@@ -208,6 +208,16 @@ class Command(unittest.TestCase):
             self.assertIn("outside the tolerance (give more --places", run.stderr)
             self.assertEqual((run.returncode, os.path.exists("refused.move")), (2, False))
 
+    def test_twice_the_last_digit_is_tolerance_enough_beside_gimbal_lock(self):
+        for seed, order in enumerate(ORDERS):
+            places, tolerance = seed % 3, [2, 0.2, 0.02][seed % 3]
+            uniform, poses = random.Random(seed).uniform, {}
+            for frame in range(600):
+                tilt = 90 - (15 * tolerance if frame % 2 else uniform(0.8, 1) * tolerance)
+                angles = (uniform(-180, 180), tilt, uniform(-180, 180))
+                poses[frame] = to_orientation([angles[order.index(axis)] for axis in "xyz"], order)
+            self.write(poses, "--order", order, "--places", str(places), tolerance=tolerance)
+
     def check(self, text):
         """Checks a move file, requires its jumps to be listed, and returns its swings by frame."""
         pathlib.Path("old.move").write_text(text)
