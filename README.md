@@ -65,8 +65,8 @@ inside a line's last number, it's read as it stands, with frames missing or its 
 **A move file** is described in legacy/camera_move.py, which has the old writer and reader.
 
 **The intended motion** between two frames is an even turn about one axis, the shorter way round.
-The old reader is compared with it at the point where it strays farthest, which a search finds to
-within 0.001°, and also at both frames and each eighth of the way.
+The old reader is compared with it at both frames and each eighth of the way, and also at the point
+where it strays farthest, which a search finds to within 0.001°.
 
 An hour of film takes up to about 10 seconds. That includes shots on and beside gimbal lock, steady or
 noisy, at any tolerance. Two kinds of whip pan take longer: up to 20 seconds for exactly half a turn on
@@ -154,7 +154,8 @@ million frames take 1.2 GB.
 - It names one axis order, which is among those that `--order` gave, if it gave any.
 - Every angle has the number of places that `--places` gave, or else three. Zero has no minus sign.
 - With `--places`, each angle is the chosen three-place angle, rounded to the nearest. A half goes
-  away from zero unless that would make a jump. A repair is never saved with `--places`.
+  away from zero unless that would make a jump. The move is planned with the limits that were given,
+  unless one was found to be outside the tolerance. A repair is never saved with `--places`.
 - It's saved to `--out`, and only after the system has said that this isn't the shot. No other file
   is written, and none at all with `--check`.
 
@@ -164,11 +165,13 @@ million frames take 1.2 GB.
 - A file with no jumps, in a permitted order, keeps its order and angles if it has no swings. If it
   has swings, it's only changed to a move that has none, or that strays less beyond the swing limit
   in total. A file with a jump, or in an order that isn't permitted, may gain swings.
+- It's held to the file's direction on just the steps that were neither jumps nor swings. Any of those
+  that it's found to reverse is listed as a swing. Telling which way a half turn goes is only tested.
 
 **Proved, of reports and exit codes**
 - A write or a repair measures every step between neighboring frames, and lists just those that are
-  over `--swing`. It exits with 1 if it saved the move and lists a swing, 0 if it saved the move and
-  lists none, and otherwise 2.
+  over `--swing` or reverse a half turn. It exits with 1 if it saved the move and lists a swing, 0 if
+  it saved the move and lists none, and otherwise 2.
 - `--check` lists every jump, and calls no other step a jump. It measures the other steps, and lists
   the swings that it finds along with the jumps, in frame order. It then exits with 1 if it lists
   anything, and 0 if not.
@@ -182,8 +185,10 @@ million frames take 1.2 GB.
 - They don't cover the exit code after `--help`, a crash or a report that can't be printed.
 
 **Only tested**
-- That a valid shot is written, with any options, unless fewer places take it outside the tolerance.
-- That `--places` doesn't change which move is chosen, and is refused with `--check`.
+- That a valid shot is written, with any options, unless fewer places take it outside a tolerance
+  that's below 0.02, 0.2 or 2.
+- That `--places` doesn't change the move if the usual one fits, and is refused with `--check`.
+- That each line of a CSV shot gives a row, or the shot is refused, as it is for a line break in a cell.
 - That a measurement is within 0.001° of the worst that the old reader strays. The search rests on
   bounds that are argued in src/peak.stet, and not proved. Separate Python checks the built command
   on tumbles, on steps of any size and beside gimbal lock.
@@ -191,7 +196,10 @@ million frames take 1.2 GB.
   speed they blend the angles themselves, and only ask the old reader where that could change the
   last digit. The move that's saved is always played through the old reader in full.
 - Telling a move file from CSV, its limits, and taking its shot from the old reader.
-- That a repair keeps the file's order when it can, and uses a better move when it has planned one.
+- That a repair keeps the file's order when it can, starts from its first frame's angles, and uses a
+  better move when it has planned one.
+- That the shortcuts in planning and measuring change no file or report, and that a shot beside gimbal
+  lock takes at most three times as long as an ordinary one, or six for the two kinds of whip pan.
 - Parsing the CSV and the options, all the trigonometry (which the tolerance check uses too), the
   Python, and each report's lines above its list.
 - That the chosen angles are smooth. Of the moves that the command tries, it picks one with no swings

@@ -29,18 +29,24 @@ claim before io.save(path, _, _) {
   }
 }
 
-// What's saved is a move that keeps every rule, for the shot and the options that were given.
+// What's saved is a move that keeps every rule, for the options that were given.
 claim before io.save(_, contents, _) {
   any cli.read<Options>(_, _, _, _, _) returned options {
     any playback.verify(text, move, shot, tolerance) returned _ {
       contents == text.bytes
         and tolerance == options.tolerance
-        and was_read(shot, options)
         and contents == move.file_text().bytes
         and has_frames_of(move, shot)
         and never_jumps(move)
         and (options.orders.is_empty() or options.orders.has(move.order))
     }
+  }
+}
+
+// Its shot is the one that was given.
+claim before io.save(_, _, _) {
+  any cli.read<Options>(_, _, _, _, _) returned options {
+    any playback.verify(_, _, shot, _) returned _ { was_read(shot, options) }
   }
 }
 

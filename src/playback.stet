@@ -49,6 +49,14 @@ spec fn covers(steps: [Step], poses: [Pose]) -> Bool {
   }
 }
 
+// Each step was compared with the direction that the shot gives it.
+spec fn marks_reversals(steps: [Step], order: Order, keys: [Key], shot: Shot) -> Bool {
+  steps.size < keys.size and keys.size == shot.poses.size and every at, step in steps {
+    step.is_reversed
+      == shot.motion_to(at + 1).is_reversed_by(keys[at].angles, keys[at + 1].angles, order)
+  }
+}
+
 // Rounding to fewer places can take a frame out of tolerance. Otherwise either of these means a bug
 // in the writer, or that the old reader has changed.
 pub type Mismatch = misread | out_of_tolerance(Frame)
@@ -109,6 +117,7 @@ pub fn verify(text: Str, move: Move, shot: Shot, tolerance: Tolerance) -> Playba
   claim if succeeds { was_read_back(text.bytes, move) }
   claim if succeeds { was_within_tolerance(text.bytes, shot, tolerance) }
   claim if succeeds { covers(result.steps, shot.poses) }
+  claim if succeeds { marks_reversals(result.steps, move.order, move.keys, shot) }
   claim if succeeds {
     any OldMove.read(given) returned played {
       given == text and every step in result.steps { was_played(played, step) }
@@ -169,7 +178,7 @@ fn play_frames(played: OldMove, shot: Shot, tolerance: Tolerance) -> Degrees {
 fn play_steps(played: OldMove, order: Order, keys: [Key], shot: Shot) -> List<Step> {
   proved require keys.size == shot.poses.size
   proved require every at, key in keys { key.frame == shot.poses[at].frame }
-  claim covers(result, shot.poses)
+  claim covers(result, shot.poses) and marks_reversals(result, order, keys, shot)
   claim every step in result { was_played(played, step) }
 
   var steps = List<Step>()
@@ -209,7 +218,7 @@ fn play_step(played: OldMove, order: Order, start: Key, end: Key, intended: Turn
 }
 
 // The old reader is asked for the peak, and also for each eighth, which would show it if the reader
-// didn't blend as the search expects.
+// didn't blend as the search expects. The eighths include both ends.
 fn times_to_play(order: Order, start: Key, end: Key, intended: Turn) -> List<F64> {
   var shares = List.filled_by(sample_count, share_at)
   if peak.above_ends(start.angles, end.angles, order, intended) is some(share) {
