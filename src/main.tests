@@ -4,7 +4,7 @@ import server/scenarios {
 }
 import ./angles { Angles, Degrees }
 import ./old_module { OldMove }
-import ./orientation { degrees_between }
+import ./orientation { Orientation, degrees_between }
 import ./samples { xyz }
 
 // A pan about z, from 179° to 181°, with its frames out of order.
@@ -53,16 +53,61 @@ fn with_tool(scene: fn()) {
   scenarios.run(main, autostart: false, files: files, scene)
 }
 
+// Runs the command on a file that's named "input", and holds this text.
+fn run_on(input: Str, options: Str) -> CommandResult {
+  write_file("input", input)
+  run_command("input {options}")
+}
+
+fn move_with(lines: Str, order: Order = :xyz) -> Text {
+  "camera-move 1\norder {order.name}\n{lines}"
+}
+
+fn csv_with(rows: Str) -> Text { "frame,qw,qx,qy,qz\n{rows}" }
+
+fn csv_row(frame: Int, pointing: Orientation) -> Text {
+  [x, y, z, w] = pointing.parts
+  "{frame},{w},{x},{y},{z}\n"
+}
+
+// Returns the shot that these angles point along, with its frames numbered from 1.
+fn csv_through(stored: [Angles], order: Order) -> Text {
+  rows =
+    List.filled_by(stored.size, at => csv_row(at + 1, stored[at].blend(stored[at], 0.0, order)))
+  csv_with(rows.join(""))
+}
+
+// Returns how a run ends if it writes a move, with the default swing limit. `on_frames` and
+// `between` are the worst errors, and `before` is what a repair found in its input.
+fn reported(
+  frame_count: Int,
+  order: Order,
+  before: Str? = none,
+  tolerance: Degrees = 0.01,
+  on_frames: Degrees = 0,
+  between: Degrees = 0,
+  swings: [(Int, Int, Degrees)] = [],
+) -> CommandResult {
+  var stdout = ""
+  if before is some(found) { stdout.add("before: {found}\n") }
+  stdout.add("""
+    {frame_count.with_noun("frame", "frames")}, axis order {order.name}
+    worst error on a frame: {on_frames}° (tolerance {tolerance}°)
+    worst error found between frames: {between}° (swing limit 0.100°)
+    {swings.size.with_noun("swing", "swings")}
+
+    """)
+  for (from, to, size) in swings { stdout.add("swing: frames {from} to {to}, {size}°\n") }
+  CommandResult { exit_code: if swings.is_empty() { 0 } else { 1 }, stdout }
+}
+
+fn expect_lines(lines: Str, order: Order = :xyz) {
+  expect read_file("new.move") == move_with(lines, order)
+}
+
 test "a smooth shot is written, and reported as such" with scenarios {
   with_tool(() => {
-    stdout = """
-      2 frames, axis order xyz
-      worst error on a frame: 0.000° (tolerance 0.010°)
-      worst error found between frames: 0.000° (swing limit 0.100°)
-      0 swings
-
-      """
-    expect run_command("pan.csv --out out.move") == CommandResult { stdout }
+    expect run_command("pan.csv --out out.move") == reported(2, :xyz)
     expect read_file("out.move") == pan_move
   })
 }
@@ -174,18 +219,16 @@ test "any valid shot is written and reported, with any options" (
   limits: Limits,
 ) with scenarios {
   rows = Map.of([first] + others, row => (Int(row.frame), row.angles))
-  var input = "frame,qw,qx,qy,qz\n"
+  var input = csv_with("")
   for frame, [a, b, c] in rows {
-    [x, y, z, w] = xyz(F64(a) * 15.0, F64(b) * 15.0, F64(c) * 15.0).parts
-    input.add("{frame},{w},{x},{y},{z}\n")
+    input.add(csv_row(frame, xyz(F64(a) * 15.0, F64(b) * 15.0, F64(c) * 15.0)))
   }
 
-  var command = "any.csv -o out.move --tolerance {limits.tolerance} --swing {limits.swing}"
-  for order in orders { command.add(" --order {order.name}") }
+  var options = "-o out.move --tolerance {limits.tolerance} --swing {limits.swing}"
+  for order in orders { options.add(" --order {order.name}") }
 
   with_tool(() => {
-    write_file("any.csv", input)
-    ran = run_command(command)
+    ran = run_on(input, options)
     saved = OldMove.read(read_file("out.move") else panic("there was one before the run"))
     expect saved.keys().map(key => key.frame) == rows.keys().sorted()
     expect orders.is_empty() or orders.any(order => order.name == saved.order())
@@ -202,17 +245,11 @@ test "any valid shot is written and reported, with any options" (
 test "without --order, each of the six orders is used where it alone suits the shot"
     with scenarios {
   order = each(Order.all)
-  var input = "frame,qw,qx,qy,qz\n"
-  for frame in 1..=2 {
-    // A turn about the middle axis alone is even in this order, and in no other.
-    stored = Angles { first: 30, middle: Degrees(frame * 40 - 20), last: 50 }
-    [x, y, z, w] = stored.blend(stored, 0.0, order).parts
-    input.add("{frame},{w},{x},{y},{z}\n")
-  }
 
+  // A turn about the middle axis alone is even in this order, and in no other.
+  start = Angles { first: 30, middle: 20, last: 50 }
   with_tool(() => {
-    write_file("any.csv", input)
-    ran = run_command("any.csv -o out.move")
+    ran = run_on(csv_through([start, Angles { ..start, middle: 60 }], order), "-o out.move")
     expect ran.exit_code == 0 and ran.stdout.starts_with("2 frames, axis order {order.name}\n")
   })
 }
@@ -241,11 +278,6 @@ test "checking lists jumps and swings, whatever --order and --tolerance say" wit
   })
 }
 
-fn check_lines(lines: Str, options: Str = "") -> CommandResult {
-  write_file("any.move", "camera-move 1\norder xyz\n{lines}")
-  run_command("any.move --check {options}")
-}
-
 test "jumps and swings are listed together, in frame order" with scenarios {
   with_tool(() => {
     stdout = """
@@ -257,18 +289,18 @@ test "jumps and swings are listed together, in frame order" with scenarios {
       jump: frames 4 to 5
 
       """
-    expect check_lines("1 0 0 0\n2 0 20 20\n3 0 0 360\n4 0 20 380\n5 0 0 0\n")
+    expect run_on(move_with("1 0 0 0\n2 0 20 20\n3 0 0 360\n4 0 20 380\n5 0 0 0\n"), "--check")
       == CommandResult { exit_code: 1, stdout }
   })
 }
 
 test "checking exits with 0 only if it finds neither a jump nor a swing" with scenarios {
   with_tool(() => {
-    expect check_lines("1 0 0 0\n")
+    expect run_on(move_with("1 0 0 0\n"), "--check")
       == CommandResult { stdout: "1 frame, axis order xyz\n0 jumps, 0 swings\n" }
-    expect check_lines("1001 0 0 0\n1101 0 360 0\n").exit_code == 1
-    expect check_lines("1 0 0 0\n2 0 20 20\n", "--swing 0.876").exit_code == 1
-    expect check_lines("1 0 0 0\n2 0 20 20\n", "--swing 0.877").exit_code == 0
+    expect run_on(move_with("1001 0 0 0\n1101 0 360 0\n"), "--check").exit_code == 1
+    expect run_on(move_with("1 0 0 0\n2 0 20 20\n"), "--check --swing 0.876").exit_code == 1
+    expect run_on(move_with("1 0 0 0\n2 0 20 20\n"), "--check --swing 0.877").exit_code == 0
   })
 }
 
@@ -276,17 +308,9 @@ test "a jump is repaired in the file's order, and the result passes the check" w
   with_tool(() => {
     lines = "1001 0.000 177.000 0.000\n1002 0.000 179.000 0.000\n"
       + "1003 0.000 -179.000 0.000\n1004 0.000 -177.000 0.000\n"
-    input = "camera-move 1\norder zxy\n{lines}"
-    write_file("any.move", input.replace("\n", "\r\n"))
-    stdout = """
-      before: axis order zxy, 1 jump, 0 swings
-      4 frames, axis order zxy
-      worst error on a frame: 0.000° (tolerance 0.010°)
-      worst error found between frames: 0.000° (swing limit 0.100°)
-      0 swings
-
-      """
-    expect run_command("any.move --out new.move") == CommandResult { stdout }
+    input = move_with(lines, :zxy)
+    expect run_on(input.replace("\n", "\r\n"), "-o new.move")
+      == reported(4, :zxy, before: "axis order zxy, 1 jump, 0 swings")
     expect read_file("new.move") == input.replace("-179", "181").replace("-177", "183")
     expect run_command("new.move --check")
       == CommandResult { stdout: "4 frames, axis order zxy\n0 jumps, 0 swings\n" }
@@ -304,63 +328,34 @@ test "swings are repaired by another order that's permitted" with scenarios {
       4 90.000 60.000 -90.000
 
       """
-    write_file("any.move", input)
-    stdout = """
-      before: axis order zyx, 0 jumps, 3 swings
-      4 frames, axis order zxy
-      worst error on a frame: 0.001° (tolerance 0.010°)
-      worst error found between frames: 0.001° (swing limit 0.100°)
-      0 swings
-
-      """
-    expect run_command("any.move --out new.move --order zyx --order zxy")
-      == CommandResult { stdout }
+    expect run_on(input, "-o new.move --order zyx --order zxy") == reported(
+      4,
+      :zxy,
+      before: "axis order zyx, 0 jumps, 3 swings",
+      on_frames: 0.001,
+      between: 0.001,
+    )
   })
 }
 
 test "a file with nothing to repair is copied" with scenarios {
   with_tool(() => {
     lines = "1 0.000 0.000 376.200\n2 0.000 0.000 556.200\n5 0.000 0.000 560.000\n"
-    write_file("any.move", "camera-move 1\norder yxz\n{lines}")
-    stdout = """
-      before: axis order yxz, 0 jumps, 0 swings
-      3 frames, axis order yxz
-      worst error on a frame: 0.000° (tolerance 0.010°)
-      worst error found between frames: 0.000° (swing limit 0.100°)
-      0 swings
-
-      """
-    expect run_command("any.move --out new.move") == CommandResult { stdout }
-    expect read_file("new.move") == read_file("any.move")
+    expect run_on(move_with(lines, :yxz), "-o new.move")
+      == reported(3, :yxz, before: "axis order yxz, 0 jumps, 0 swings")
+    expect read_file("new.move") == read_file("input")
   })
 }
 
 test "a swing that a repair leaves is flagged" with scenarios {
   with_tool(() => {
-    stdout = """
-      before: axis order xyz, 1 jump, 1 swing
-      5 frames, axis order xyz
-      worst error on a frame: 0.000° (tolerance 0.010°)
-      worst error found between frames: 0.877° (swing limit 0.100°)
-      1 swing
-      swing: frames 3 to 4, 0.877°
-
-      """
     expect run_command("old.move --out new.move --order xyz")
-      == CommandResult { exit_code: 1, stdout }
+      == reported(5, :xyz, before: "axis order xyz, 1 jump, 1 swing", between: 0.877, swings: [
+        (3, 4, 0.877),
+      ])
     expect run_command("old.move --out new.move --order xyz --swing 1").stdout
       .starts_with("before: axis order xyz, 1 jump, 0 swings\n")
   })
-}
-
-// Writes new.move from a shot with these rows.
-fn write_rows(rows: Str, options: Str) -> CommandResult {
-  write_file("any.csv", "frame,qw,qx,qy,qz\n{rows}")
-  run_command("any.csv --out new.move {options}")
-}
-
-fn expect_lines(lines: Str) {
-  expect read_file("new.move") == "camera-move 1\norder xyz\n{lines}"
 }
 
 const slow_pan = """
@@ -372,14 +367,8 @@ const slow_pan = """
 test "with two places, the report describes the rounded file, which passes the check"
     with scenarios {
   with_tool(() => {
-    stdout = """
-      3 frames, axis order xyz
-      worst error on a frame: 0.004° (tolerance 0.010°)
-      worst error found between frames: 0.004° (swing limit 0.100°)
-      0 swings
-
-      """
-    expect write_rows(slow_pan, "--places 2") == CommandResult { stdout }
+    expect run_on(csv_with(slow_pan), "-o new.move --places 2")
+      == reported(3, :xyz, on_frames: 0.004, between: 0.004)
     expect_lines("1001 0.00 0.00 177.12\n1002 0.00 0.00 179.46\n1003 0.00 0.00 181.79\n")
     expect run_command("new.move --check")
       == CommandResult { stdout: "3 frames, axis order xyz\n0 jumps, 0 swings\n" }
@@ -389,14 +378,7 @@ test "with two places, the report describes the rounded file, which passes the c
 test "three places are the default" with scenarios {
   options = each("", "--places 3")
   with_tool(() => {
-    stdout = """
-      3 frames, axis order xyz
-      worst error on a frame: 0.000° (tolerance 0.010°)
-      worst error found between frames: 0.000° (swing limit 0.100°)
-      0 swings
-
-      """
-    expect write_rows(slow_pan, options) == CommandResult { stdout }
+    expect run_on(csv_with(slow_pan), "-o new.move {options}") == reported(3, :xyz)
     expect_lines("1001 0.000 0.000 177.123\n1002 0.000 0.000 179.456\n1003 0.000 0.000 181.789\n")
   })
 }
@@ -404,14 +386,8 @@ test "three places are the default" with scenarios {
 test "halves are rounded away from zero" with scenarios {
   with_tool(() => {
     row = "7,0.980777696058,-0.086881634253,-0.015417002034,0.174037377001"
-    stdout = """
-      1 frame, axis order xyz
-      worst error on a frame: 0.008° (tolerance 0.010°)
-      worst error found between frames: 0.000° (swing limit 0.100°)
-      0 swings
-
-      """
-    expect write_rows(row, "--places 2 --order xyz") == CommandResult { stdout }
+    expect run_on(csv_with(row), "-o new.move --places 2 --order xyz")
+      == reported(1, :xyz, on_frames: 0.008)
     expect_lines("7 -10.13 0.00 20.13\n")
   })
 }
@@ -423,14 +399,8 @@ test "with one place, an angle that rounds to zero loses its sign" with scenario
       2,0.99976202708,0,0,0.021814885035
       3,0.999048982732,0,0,0.043601950678
       """
-    stdout = """
-      3 frames, axis order xyz
-      worst error on a frame: 0.003° (tolerance 0.010°)
-      worst error found between frames: 0.003° (swing limit 0.100°)
-      0 swings
-
-      """
-    expect write_rows(rows, "--places 1") == CommandResult { stdout }
+    expect run_on(csv_with(rows), "-o new.move --places 1")
+      == reported(3, :xyz, on_frames: 0.003, between: 0.003)
     expect_lines("1 0.0 0.0 0.0\n2 0.0 0.0 2.5\n3 0.0 0.0 5.0\n")
   })
 }
@@ -442,15 +412,8 @@ test "whole degrees have no point, and their swings are flagged" with scenarios 
       4,0.23824655841,0.168490084666,0.042009296309,-0.955554753951
       5,0.254063810267,0.184307336522,0.04938500198,-0.948179048279
       """
-    stdout = """
-      3 frames, axis order xyz
-      worst error on a frame: 0.000° (tolerance 0.010°)
-      worst error found between frames: 0.877° (swing limit 0.100°)
-      1 swing
-      swing: frames 3 to 4, 0.877°
-
-      """
-    expect write_rows(rows, "--places 0 --order xyz") == CommandResult { exit_code: 1, stdout }
+    expect run_on(csv_with(rows), "-o new.move --places 0 --order xyz")
+      == reported(3, :xyz, between: 0.877, swings: [(3, 4, 0.877)])
     expect_lines("3 0 0 -172\n4 0 20 -152\n5 0 22 -150\n")
   })
 }
@@ -459,9 +422,9 @@ test "rounding that takes a frame outside the tolerance writes nothing" with sce
   with_tool(() => {
     stderr = "movewriter: nothing was written, because the old reader shows frame 1002 outside the "
       + "tolerance (give more --places, or a wider --tolerance)\n"
-    expect write_rows(slow_pan, "--places 0 --tolerance 0.455")
+    expect run_on(csv_with(slow_pan), "-o new.move --places 0 --tolerance 0.455")
       == CommandResult { exit_code: 2, stderr }
-    expect write_rows(slow_pan, "--places 1").exit_code == 2
+    expect run_on(csv_with(slow_pan), "-o new.move --places 1").exit_code == 2
     expect read_file("new.move") is none
   })
 }
@@ -469,17 +432,11 @@ test "rounding that takes a frame outside the tolerance writes nothing" with sce
 test "a wider tolerance lets it through, and a swing that rounding makes is flagged"
     with scenarios {
   with_tool(() => {
-    stdout = """
-      3 frames, axis order xyz
-      worst error on a frame: 0.456° (tolerance 0.457°)
-      worst error found between frames: 0.456° (swing limit 0.100°)
-      2 swings
-      swing: frames 1001 to 1002, 0.456°
-      swing: frames 1002 to 1003, 0.456°
-
-      """
-    expect write_rows(slow_pan, "--places 0 --tolerance 0.457")
-      == CommandResult { exit_code: 1, stdout }
+    expect run_on(csv_with(slow_pan), "-o new.move --places 0 --tolerance 0.457")
+      == reported(3, :xyz, tolerance: 0.457, on_frames: 0.456, between: 0.456, swings: [
+        (1001, 1002, 0.456),
+        (1002, 1003, 0.456),
+      ])
     expect_lines("1001 0 0 177\n1002 0 0 179\n1003 0 0 182\n")
   })
 }
@@ -488,7 +445,7 @@ test "rounding doesn't make a jump of half a turn" with scenarios {
   with_tool(() => {
     // This pans from -90.005° to 89.995°.
     rows = "1,0.707075926,0,0,-0.707137634\n2,0.707137634,0,0,0.707075926"
-    expect write_rows(rows, "--places 2 --order xyz").exit_code == 0
+    expect run_on(csv_with(rows), "-o new.move --places 2 --order xyz").exit_code == 0
     expect_lines("1 0.00 0.00 -90.01\n2 0.00 0.00 89.99\n")
   })
 }
@@ -499,38 +456,21 @@ test "the help lists --places" with scenarios {
   })
 }
 
-// Repairs a file in the order xyz that has these lines, and writes new.move.
-fn repair_lines(lines: Str, options: Str = "") -> CommandResult {
-  write_file("any.move", "camera-move 1\norder xyz\n{lines}")
-  run_command("any.move --out new.move {options}")
-}
-
-// The report on a move that doesn't stray at all.
-fn exact_report(frame_count: Int, order: Order, tolerance: Degrees = 0.01) -> Text {
-  """
-    {frame_count} frames, axis order {order.name}
-    worst error on a frame: 0.000° (tolerance {tolerance}°)
-    worst error found between frames: 0.000° (swing limit 0.100°)
-    0 swings
-
-    """
-}
-
 const turntable = "1001 0.000 0.000 0.000\n1051 0.000 0.000 180.000\n1101 0.000 0.000 360.000\n"
 
 test "a turntable that's keyed in half turns keeps going when a jump is mended" with scenarios {
   with_tool(() => {
-    stdout = "before: axis order xyz, 1 jump, 0 swings\n{exact_report(4, :xyz)}"
-    expect repair_lines("{turntable}1102 0.000 0.000 1.000\n") == CommandResult { stdout }
+    expect run_on(move_with("{turntable}1102 0.000 0.000 1.000\n"), "-o new.move")
+      == reported(4, :xyz, before: "axis order xyz, 1 jump, 0 swings")
     expect_lines("{turntable}1102 0.000 0.000 361.000\n")
   })
 }
 
 test "and when its order is changed" with scenarios {
   with_tool(() => {
-    stdout = "before: axis order xyz, 0 jumps, 0 swings\n{exact_report(3, :yxz)}"
-    expect repair_lines(turntable, "--order yxz") == CommandResult { stdout }
-    expect read_file("new.move") == "camera-move 1\norder yxz\n{turntable}"
+    expect run_on(move_with(turntable), "-o new.move --order yxz")
+      == reported(3, :yxz, before: "axis order xyz, 0 jumps, 0 swings")
+    expect_lines(turntable, :yxz)
   })
 }
 
@@ -538,9 +478,9 @@ test "a half turn that the order can't follow is a swing, though the other way i
     with scenarios {
   with_tool(() => {
     // On the pole, x and z add up to 180.001° about z. In the order yxz, z would have to jump.
-    flagged = repair_lines("1 0 90 0\n2 -40 90 140.001\n", "--order yxz")
+    flagged = run_on(move_with("1 0 90 0\n2 -40 90 140.001\n"), "-o new.move --order yxz")
     expect flagged.exit_code == 1 and flagged.stdout.contains("\n1 swing\nswing: frames 1 to 2, ")
-    expect repair_lines("1 0 90 0\n2 -40 90 140\n", "--order yxz").exit_code == 0
+    expect run_on(move_with("1 0 90 0\n2 -40 90 140\n"), "-o new.move --order yxz").exit_code == 0
     expect read_file("new.move")?.ends_with("2 0.000 90.000 180.000\n") == true
   })
 }
@@ -591,18 +531,17 @@ test "repair lists each half turn that it reverses, unless that was a jump or a 
   limits: Limits,
 ) with scenarios {
   var columns = start.map(angle => Degrees(Int(angle) * 30))
-  var input = "camera-move 1\norder {from.name}\n0 {columns[0]} {columns[1]} {columns[2]}\n"
+  var input = move_with("0 {columns[0]} {columns[1]} {columns[2]}\n", from)
   for at, keying in keyings {
     keying.add_to(edit columns)
     input.add("{at + 1} {columns[0]} {columns[1]} {columns[2]}\n")
   }
 
   with_tool(() => {
-    write_file("any.move", input)
     for swing in [playback.default_swing_limit, limits.swing, 180] {
       options = "--order {to.name} --tolerance {limits.tolerance} --swing {swing}"
-      checked = run_command("any.move --check {options}")
-      repaired = run_command("any.move --out new.move {options}")
+      checked = run_on(input, "--check {options}")
+      repaired = run_on(input, "-o new.move {options}")
       before = OldMove.read(input)
       after = OldMove.read(read_file("new.move") else panic("{repaired.stderr}"))
       for frame in 0..keyings.size {
@@ -626,27 +565,26 @@ const noted_pan = [
   "4,0.999657324976,0.000000000000,0.000000000000,0.026176948308",
 ]
 
-// Writes new.move from a pan that has a frame for each of these notes.
-fn write_with_notes(notes: [Str]) -> CommandResult {
-  var input = "frame,qw,qx,qy,qz,note\n"
-  for at, note in notes { input.add("{noted_pan[at]},{note}\n") }
-  write_file("any.csv", input)
-  run_command("any.csv --out new.move")
+// Returns a pan that has a frame for each of these notes.
+fn csv_with_notes(notes: [Str]) -> Text {
+  var text = "frame,qw,qx,qy,qz,note\n"
+  for at, note in notes { text.add("{noted_pan[at]},{note}\n") }
+  text
 }
 
 test "ditto marks that would swallow a frame are refused" with scenarios {
   with_tool(() => {
-    stderr =
-      "movewriter: any.csv: a quote isn't closed, on line 3 (a cell can't hold a line break)\n"
-    expect write_with_notes(["slow pan", `"`, `"`, "end"]) == CommandResult { exit_code: 2, stderr }
+    stderr = "movewriter: input: a quote isn't closed, on line 3 (a cell can't hold a line break)\n"
+    expect run_on(csv_with_notes(["slow pan", `"`, `"`, "end"]), "-o new.move")
+      == CommandResult { exit_code: 2, stderr }
     expect read_file("new.move") is none
   })
 }
 
 test "quoted cells on one line are read" with scenarios {
   with_tool(() => {
-    expect write_with_notes([`"slow, level pan"`, `""""`, `"a 6"" riser"`])
-      == CommandResult { stdout: exact_report(3, :xyz) }
+    expect run_on(csv_with_notes([`"slow, level pan"`, `""""`, `"a 6"" riser"`]), "-o new.move")
+      == reported(3, :xyz)
     expect_lines("1 0.000 0.000 0.000\n2 0.000 0.000 1.000\n3 0.000 0.000 2.000\n")
   })
 }
@@ -654,9 +592,8 @@ test "quoted cells on one line are read" with scenarios {
 test "mending a jump leaves the first frame over the pole, where the file had it" with scenarios {
   with_tool(() => {
     start = "1 0.000 120.000 178.000\n2 0.000 120.000 179.000\n"
-    stdout = "before: axis order xyz, 1 jump, 0 swings\n{exact_report(3, :xyz)}"
-    expect repair_lines("{start}3 0.000 120.000 -180.000\n", "--order xyz")
-      == CommandResult { stdout }
+    expect run_on(move_with("{start}3 0.000 120.000 -180.000\n"), "-o new.move --order xyz")
+      == reported(3, :xyz, before: "axis order xyz, 1 jump, 0 swings")
     expect_lines("{start}3 0.000 120.000 180.000\n")
   })
 }
@@ -664,8 +601,8 @@ test "mending a jump leaves the first frame over the pole, where the file had it
 test "and leaves it the whole turns that it had" with scenarios {
   with_tool(() => {
     start = "1 0.000 0.000 720.000\n2 0.000 0.000 721.000\n"
-    stdout = "before: axis order xyz, 1 jump, 0 swings\n{exact_report(3, :xyz)}"
-    expect repair_lines("{start}3 0.000 0.000 2.000\n") == CommandResult { stdout }
+    expect run_on(move_with("{start}3 0.000 0.000 2.000\n"), "-o new.move")
+      == reported(3, :xyz, before: "axis order xyz, 1 jump, 0 swings")
     expect_lines("{start}3 0.000 0.000 722.000\n")
   })
 }
@@ -679,16 +616,10 @@ const near_miss = """
 test "a frame stays off the pole if rounding it there would take it outside a wide tolerance"
     with scenarios {
   with_tool(() => {
-    stdout = """
-      2 frames, axis order xyz
-      worst error on a frame: 0.050° (tolerance 0.200°)
-      worst error found between frames: 0.283° (swing limit 0.100°)
-      1 swing
-      swing: frames 1 to 2, 0.283°
-
-      """
-    expect write_rows(near_miss, "--order xyz --places 1 --tolerance 0.2")
-      == CommandResult { exit_code: 1, stdout }
+    expect run_on(csv_with(near_miss), "-o new.move --order xyz --places 1 --tolerance 0.2")
+      == reported(2, :xyz, tolerance: 0.2, on_frames: 0.050, between: 0.283, swings: [
+        (1, 2, 0.283),
+      ])
     expect_lines("1 -91.0 87.3 160.2\n2 -18.6 90.2 124.9\n")
   })
 }
@@ -702,8 +633,8 @@ test "a shot beside the pole whose usual move fits still gets that one" with sce
       4,-0.006175974935,-0.706462543991,-0.006165205221,0.707696630991
       5,-0.012351479545,-0.706381843179,-0.012329940937,0.707615789208
       """
-    expect write_rows(rows, "--places 1 --tolerance 0.2")
-      == CommandResult { stdout: exact_report(5, :xyz, 0.2) }
+    expect run_on(csv_with(rows), "-o new.move --places 1 --tolerance 0.2")
+      == reported(5, :xyz, tolerance: 0.2)
     expect_lines("""
       1 0.0 89.9 178.0
       2 0.0 89.9 179.0
@@ -739,16 +670,9 @@ test "twice the last digit is always tolerance enough, and no move that fits is 
   enough: Degrees = [Degrees(2), 0.2, 0.02][places]
   with_tool(() => {
     for tolerance in [enough - 0.001, enough, enough + Degrees.units(enough.units * extra / 100)] {
-      var input = "frame,qw,qx,qy,qz\n"
-      for at, frame in frames {
-        stored = frame.angles(tolerance)
-        [x, y, z, w] = stored.blend(stored, 0.0, order).parts
-        input.add("{at},{w},{x},{y},{z}\n")
-      }
-
-      write_file("any.csv", input)
+      input = csv_through(frames.map(frame => frame.angles(tolerance)), order)
       options = "--order {order.name} --places {places} --tolerance {tolerance}"
-      ran = run_command("any.csv --out new.move {options}")
+      ran = run_on(input, "-o new.move {options}")
       usual = usual_file(Shot.from_csv(input), order, places, Limits { tolerance })
       expect (ran.exit_code == 2) == (usual is none and tolerance < enough)
       if usual is some(text) { expect read_file("new.move") == text }
