@@ -62,7 +62,7 @@ test "a close look finds nothing above the peak, on a step of any size" (step: A
   expect_peak_is_found(start, end, step.order)
 }
 
-test "nor beside gimbal lock, where the angles cover much more than the camera does" {
+test "a close look finds nothing above the peak beside gimbal lock, where angles outrun the camera" {
   order = each(Order.xyz, :zyx)
   start = Angles { first: 10, middle: each(90, 89.9, 87, -90.3), last: -40 }
   stride: Degrees = each(35, 110, 180)
@@ -99,7 +99,7 @@ test "no gap in a span is above its ceiling" (step: AnyStep, from: u8, halvings:
 }
 
 // The close pace is much slower than the rough one here, so a missing term would show.
-test "nor beside gimbal lock, or where the frames are a little off the shot" (
+test "no gap is above its ceiling beside gimbal lock, with the frames a little off the shot" (
   step: AnyStep,
   tilts: [i8; 2],
   errors: [[i8; 3]; 2],

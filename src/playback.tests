@@ -24,7 +24,7 @@ test "the old writer's spin is flagged, at the step where it happens" {
   expect old_writers_swings(pan()) == [Step { from: 2, to: 3, deviation: 180 }]
 }
 
-test "so is its flip over the pole" {
+test "the old writer's flip over the pole is flagged" {
   swings = old_writers_swings(shot_of([87.0, 89.0, 91.0, 93.0].map(angle => about_y(angle))))
 
   // It circles the pole at a distance of 1°, where it should have gone straight across.

@@ -45,7 +45,7 @@ test "a file that swings stays as it is if the planned move only ties with it" {
   expect repaired(file, [:xyz]).is_copy_of(file)
 }
 
-test "or if the planned move only seems better at the eighths" {
+test "a file that swings stays as it is if the planned move only seems better at the eighths" {
   file = file_of(:yzx, "1 180 135 -45\n2 73.705 16.357 58.602\n")
   planned = planner.plan(file.shot, [:yzx], Limits {})
   expect reported_excess(planned, file, Limits {}) > excess(check.of_file(file, 0.1), 0.1)
@@ -184,7 +184,7 @@ test "a repair starts from the usual angles if one would otherwise pass 10^9" {
   expect repaired(file_of(:xyz, lines)).file_text() == "camera-move 1\norder xyz\n{mended}"
 }
 
-test "or if its first frame is near enough to gimbal lock to be moved onto it" {
+test "a repair starts as planned if its first frame could be moved onto the pole" {
   (tilt, start) = each(("89.991", 720), ("89.992", 0), ("90.008", 180), ("90.009", 720))
   file = file_of(:xyz, "1 0 {tilt} 720\n2 0 {tilt} 1\n")
   expect repaired(file).keys[0].angles.last.abs() == Degrees(start)
