@@ -74,13 +74,14 @@ pub fn csv_through(stored: [Angles], order: Order) -> Text {
   csv_with(rows.join(""))
 }
 
-// Returns how a run ends if it writes a move, with the default swing limit. `on_frames` and
-// `between` are the worst errors, and `before` is what a repair found in its input.
+// Returns how a run ends if it writes a move. `on_frames` and `between` are the worst errors, and
+// `before` is what a repair found in its input.
 pub fn reported(
   frame_count: Int,
   order: Order,
   before: Str? = none,
   tolerance: Degrees = 0.01,
+  swing: Degrees = 0.1,
   on_frames: Degrees = 0,
   between: Degrees = 0,
   swings: [(Int, Int, Degrees)] = [],
@@ -90,7 +91,7 @@ pub fn reported(
   stdout.add("""
     {frame_count.with_noun("frame", "frames")}, axis order {order.name}
     worst error on a frame: {on_frames}° (tolerance {tolerance}°)
-    worst error found between frames: {between}° (swing limit 0.100°)
+    worst error found between frames: {between}° (swing limit {swing}°)
     {swings.size.with_noun("swing", "swings")}
 
     """)

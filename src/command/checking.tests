@@ -39,6 +39,7 @@ test "checking exits with 0 only if it finds neither a jump nor a swing" with sc
       == CommandResult { stdout: "1 frame, axis order xyz\n0 jumps, 0 swings\n" }
     expect run_on(move_with("1001 0 0 0\n1101 0 360 0\n"), "--check").exit_code == 1
     expect run_on(move_with("1 0 0 0\n2 0 20 20\n"), "--check --swing 0.876").exit_code == 1
-    expect run_on(move_with("1 0 0 0\n2 0 20 20\n"), "--check --swing 0.877").exit_code == 0
+    expect run_on(move_with("1 0 0 0\n2 0 20 20\n"), "--check --swing 0.877")
+      == CommandResult { stdout: "2 frames, axis order xyz\n0 jumps, 0 swings\n" }
   })
 }

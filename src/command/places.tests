@@ -81,6 +81,26 @@ test "rounding doesn't make a jump of half a turn" with scenarios {
   })
 }
 
+test "a pan from -0.5° to 179.5° is half a turn in whole degrees too" with scenarios {
+  with_tool(() => {
+    rows = "1,0.999990480721,0,0,-0.004363309285\n2,0.004363309285,0,0,0.999990480721\n"
+    expect run_on(csv_with(rows), "-o new.move --order xyz --places 0 --tolerance 0.6 --swing 1")
+      == reported(2, :xyz, tolerance: 0.6, swing: 1, on_frames: 0.5, between: 0.5)
+    expect_lines("1 0 0 -1\n2 0 0 179\n")
+  })
+}
+
+test "fewer places don't widen the default tolerance" with scenarios {
+  with_tool(() => {
+    // This pans from 10° to 10.04°.
+    rows = "1001,0.996194698092,0,0,0.087155742748\n1002,0.996164214307,0,0,0.087503474980\n"
+    refused = run_on(csv_with(rows), "-o new.move --places 1")
+    expect refused.exit_code == 2 and refused.stdout == ""
+    expect refused.stderr.contains("frame 1002 outside the tolerance")
+    expect read_file("new.move") is none
+  })
+}
+
 test "rounding that takes a frame outside the tolerance writes nothing" with scenarios {
   with_tool(() => {
     stderr = "movewriter: nothing was written, because the old reader shows frame 1002 outside the "

@@ -78,6 +78,15 @@ test "mending a jump leaves the first frame the whole turns that it had" with sc
   })
 }
 
+test "mending a jump starts from the usual angles, if the file's own would pass 10^9"
+    with scenarios {
+  with_tool(() => {
+    expect run_on(move_with("1 0 0 999999999\n2 0 0 -79\n"), "-o new.move")
+      == reported(2, :xyz, before: "axis order xyz, 1 jump, 0 swings")
+    expect_lines("1 0.000 0.000 -81.000\n2 0.000 0.000 -79.000\n")
+  })
+}
+
 const turntable = "1001 0.000 0.000 0.000\n1051 0.000 0.000 180.000\n1101 0.000 0.000 360.000\n"
 
 test "a turntable that's keyed in half turns keeps going when a jump is mended" with scenarios {
@@ -100,8 +109,11 @@ test "a half turn that the order can't follow is a swing, though the other way i
     with scenarios {
   with_tool(() => {
     // On the pole, x and z add up to 180.001° about z. In the order yxz, z would have to jump.
-    flagged = run_on(move_with("1 0 90 0\n2 -40 90 140.001\n"), "-o new.move --order yxz")
-    expect flagged.exit_code == 1 and flagged.stdout.contains("\n1 swing\nswing: frames 1 to 2, ")
+    before = "axis order xyz, 0 jumps, 0 swings"
+    expect run_on(move_with("1 0 90 0\n2 -40 90 140.001\n"), "-o new.move --order yxz")
+      == reported(2, :yxz, before: before, between: 90, swings: [(1, 2, 90)])
+    expect_lines("1 0.000 90.000 0.000\n2 180.000 270.000 0.001\n", :yxz)
+
     expect run_on(move_with("1 0 90 0\n2 -40 90 140\n"), "-o new.move --order yxz").exit_code == 0
     expect read_file("new.move")?.ends_with("2 0.000 90.000 180.000\n") == true
   })

@@ -15,6 +15,19 @@ test "a smooth shot is written, and reported as such" with scenarios {
   })
 }
 
+test "a tilt goes on over the pole, whatever its rows' order and its quaternions' lengths"
+    with scenarios {
+  with_tool(() => {
+    rows = """
+      12,-0.638222072481,0.105283572387,-0.758557226812,-0.078605910943
+      -3,1.620567980895,-0.128635255600,1.141059009944,0.234939835149
+      4,0.730502582323,-0.085532341129,0.670277684400,0.098883879556
+      """
+    expect run_on(csv_with(rows), "-o new.move --order xyz") == reported(3, :xyz)
+    expect_lines("-3 5.000 70.000 20.000\n4 5.000 85.000 20.000\n12 5.000 100.000 20.000\n")
+  })
+}
+
 test "a swing that remains is flagged, and the move is still written" with scenarios {
   with_tool(() => {
     flagged = run_command("whip.csv -o new.move --order xyz")
@@ -100,6 +113,17 @@ test "any valid shot is written and reported, with any options" (
     expect on_frames.ends_with("(tolerance {limits.tolerance}°)")
     expect between.ends_with("(swing limit {limits.swing}°)")
     expect count == swings.with_noun("swing", "swings") and ran.exit_code == min(swings, 1)
+  })
+}
+
+test "a frame that's given twice is refused, even with the same orientation" with scenarios {
+  with_tool(() => {
+    expect run_on(csv_with("7,1,0,0,0\n8,1,0,0,0\n7,1,0,0,0\n"), "-o new.move") == CommandResult {
+      exit_code: 2,
+      stderr: "movewriter: input: frame 7 appears more than once\n",
+    }
+
+    expect read_file("new.move") is none
   })
 }
 
