@@ -1,6 +1,6 @@
 // The angles that could be stored for each frame, leaving whole turns aside.
 import ./angles { Angles, Degrees, Order, half_turn, quarter_turn }
-import ./playback { Tolerance, rounding_allowance }
+import ./limits { Tolerance, rounding_allowance }
 import ./shot { Shot }
 
 pub fn for_each_frame(shot: Shot, order: Order, tolerance: Tolerance) -> List<List<Angles>> {

@@ -1,9 +1,10 @@
 // Finds the jumps and swings in a move file.
 import ./angles { Degrees, Order, half_turn, within_half_turn }
+import ./limits { SwingLimit }
 import ./move { Key, Move, has_frames_of }
 import ./move_file { MoveFile }
 import ./old_module { OldMove }
-import ./playback { SwingLimit }
+import ./playback
 import ./shot { Frame, Shot }
 
 pub type Verdict = smooth | jump | swing(Degrees)

@@ -1,8 +1,9 @@
 // Chooses the move to write when --places is given.
 import ./angles { Degrees, Order, Places, all_places }
+import ./limits { Limits, Tolerance, rounding_allowance }
 import ./move { Move, has_frames_of, is_rounding_of }
 import ./planner
-import ./playback { Limits, Tolerance, rounding_allowance }
+import ./playback
 import ./shot { Shot }
 
 // Rounds the usual move. Off the pole, that turns the camera by about one and a half of the last

@@ -9,10 +9,11 @@ import system
 import ./angles { Order, Places, all_places }
 import ./check { Finding }
 import ./fewer_places
+import ./limits { Limits, SwingLimit, Tolerance, default_swing_limit, default_tolerance }
 import ./move { Move, has_frames_of, is_rounding_of, never_jumps }
 import ./move_file { MoveFile }
 import ./planner
-import ./playback { Limits, Mismatch, SwingLimit, Tolerance }
+import ./playback { Mismatch }
 import ./repair
 import ./report
 import ./shot { Shot }
@@ -135,8 +136,8 @@ data Options {
   out: cli.File?,  // the move file to write (required without --check)
   check: Bool,  // list a move file's jumps and swings, and write nothing
   orders: List<Order>,  // permit just this axis order, and not all six
-  tolerance: Tolerance = playback.default_tolerance,  // how far off the camera may be on a frame
-  swing: SwingLimit = playback.default_swing_limit,  // flag more than this between frames
+  tolerance: Tolerance = default_tolerance,  // how far off the camera may be on a frame
+  swing: SwingLimit = default_swing_limit,  // flag more than this between frames
   places: Places?,  // round a CSV shot's angles to N decimal places, and not 3
 }
   where check or out is not none, "--out is needed",

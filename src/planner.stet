@@ -1,10 +1,10 @@
 // Chooses the axis order and the angles that the old reader will play back most faithfully.
 import ./angles { Angles, Degrees, Order }
 import ./candidates
+import ./limits { Limits, SwingLimit }
 import ./motion { Motion, sample_count, share_at }
 import ./move { Move, has_frames_of }
 import ./peak
-import ./playback { Limits, SwingLimit }
 import ./shot { Shot }
 
 // Deviations count in steps of this size, so that rounding noise seldom decides between two moves.

@@ -1,7 +1,8 @@
 import extra/space { Quat }
+import ./limits { Tolerance, default_tolerance }
 import ./old_module { OldMove }
 import ./orientation { Orientation }
-import ./playback { Playback, Tolerance }
+import ./playback { Playback }
 import ./samples { about_x, about_y, about_z, old_writers_file, shot_of, xyz }
 
 // Plans a move, and has the old reader check it and play it.
@@ -192,7 +193,7 @@ test "a frame on the pole doesn't swing if some first angle is well within the l
 
   // A wide tolerance lets the neighbors onto the pole too, which mustn't make things worse.
   swing = least + Degrees.units(least.units / 4) + 0.005
-  for tolerance in [playback.default_tolerance, Degrees(reach.abs()) + 0.002] {
+  for tolerance in [default_tolerance, Degrees(reach.abs()) + 0.002] {
     expect play(shot, [order], Limits { tolerance, swing }).swings(swing) == []
   }
 }
@@ -329,7 +330,7 @@ test "the planner counts a step as a swing exactly when the report would" (
   reported = playback.verify(stepped.file_text(), stepped, shot, 0.01).steps[0].deviation
 
   intended = Motion.between(shot.poses[0].orientation, shot.poses[1].orientation)
-  for swing in [reported - 0.001, reported].filter_map(limit => playback.SwingLimit.of(limit)) {
+  for swing in [reported - 0.001, reported].filter_map(limit => SwingLimit.of(limit)) {
     cost = step_cost(from, to, intended, order, Limits { swing })
     expect (cost.excess > 0) == (reported > swing)
   }

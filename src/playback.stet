@@ -1,25 +1,12 @@
 // Plays a move file through the old reader, and compares what it shows with the shot.
 import ./angles { Degrees, Order }
+import ./limits { SwingLimit, Tolerance }
 import ./motion { Motion, Turn, sample_count, share_at }
 import ./move { Key, Move, has_frames_of }
 import ./old_module { OldKey, OldMove }
 import ./orientation { degrees_between }
 import ./peak { blend_error }
 import ./shot { Frame, Pose, Shot }
-
-// Rounding three angles can turn the camera by 0.0015°, so no writer could promise less than this.
-pub const rounding_allowance: Degrees = 0.002
-
-pub type Tolerance = Degrees where rounding_allowance <= it <= 180
-pub type SwingLimit = Degrees where 0 <= it <= 180
-
-pub const default_tolerance: Tolerance = 0.01
-pub const default_swing_limit: SwingLimit = 0.1
-
-pub data Limits {
-  tolerance: Tolerance = default_tolerance,  // how far off the camera may be on a frame
-  swing: SwingLimit = default_swing_limit,   // how far it may stray between frames, unflagged
-}
 
 // How far the old reader strays from the intended motion between two neighboring frames.
 pub data Step {

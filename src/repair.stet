@@ -2,10 +2,10 @@
 import ./angles { Degrees, Order, half_turn, within_half_turn }
 import ./candidates
 import ./check { Finding, excess, is_clean, total_beyond }
+import ./limits { Limits, SwingLimit }
 import ./move { Key, Move, has_frames_of }
 import ./move_file { MoveFile, max_angle }
 import ./planner
-import ./playback { Limits, SwingLimit }
 import ./shot { Frame, Shot }
 
 // `before` is what checking the file found, and `shot` is what the move has to follow.

@@ -1,6 +1,8 @@
 import ./angles { Angles }
+import ./limits { default_tolerance }
 import ./old_module { OldMove }
 import ./orientation { degrees_between }
+import ./playback
 
 fn file_of(order: Order, lines: Str) -> MoveFile {
   MoveFile.read("camera-move 1\norder {order.name}\n{lines}")
@@ -213,7 +215,7 @@ test "a repair in the file's order starts from the file's angles, and moves as p
 
   file = file_of(drawn.order, lines)
   off_pole = (file.keys[0].angles.middle.units.floor_mod(180_000) - 90_000).abs()
-  for tolerance in [0.002, playback.default_tolerance, limits.tolerance] {
+  for tolerance in [0.002, default_tolerance, limits.tolerance] {
     given = Limits { ..limits, tolerance }
     mended = repaired(file, [file.order], given)
     if mended.is_copy_of(file) { continue }

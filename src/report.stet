@@ -1,8 +1,9 @@
 // What the command prints about a move that it has written, or a file that it has checked.
 import ./angles { Degrees, Order }
 import ./check { Finding }
+import ./limits { Limits }
 import ./move { Move }
-import ./playback { Limits, Playback, Step }
+import ./playback { Playback, Step }
 
 // Returns the report, without its last newline.
 pub fn describe(move: Move, played: Playback, limits: Limits) -> Text {

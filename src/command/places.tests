@@ -1,9 +1,10 @@
 // Writing a move with --places.
 import server/scenarios { CommandResult, read_file, run_command }
 import ../angles { Angles, Degrees, Order, Places }
+import ../limits { Limits }
 import ../main { csv_through, csv_with, expect_lines, reported, run_on, with_tool }
 import ../planner
-import ../playback { Limits, Mismatch }
+import ../playback { Mismatch }
 import ../shot { Shot }
 
 test "the help lists --places" with scenarios {

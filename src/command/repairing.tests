@@ -1,10 +1,10 @@
 // Repairing a move file.
 import server/scenarios { CommandResult, read_file, run_command }
 import ../angles { Degrees, Order }
+import ../limits { Limits, default_swing_limit }
 import ../main { expect_lines, move_with, reported, run_on, with_tool }
 import ../old_module { OldMove }
 import ../orientation { degrees_between }
-import ../playback { Limits }
 
 test "a file with nothing to repair is copied" with scenarios {
   with_tool(() => {
@@ -172,7 +172,7 @@ test "repair lists each half turn that it reverses, unless that was a jump or a 
   }
 
   with_tool(() => {
-    for swing in [playback.default_swing_limit, limits.swing, 180] {
+    for swing in [default_swing_limit, limits.swing, 180] {
       options = "--order {to.name} --tolerance {limits.tolerance} --swing {swing}"
       checked = run_on(input, "--check {options}")
       repaired = run_on(input, "-o new.move {options}")
