@@ -1,13 +1,15 @@
+import ./angles { Degrees }
+
 fn verdicts(lines: Str, limit: SwingLimit = 0.1) -> List<Verdict> {
-  of_file(MoveFile.read("camera-move 1\norder xyz\n{lines}"), limit).map(found => found.verdict)
+  of_file(MoveFile.read("camera-move 1\norder xyz\n{lines}"), limit).map(step => step.verdict)
 }
 
-test "each step gets a finding, which names its frames" {
+test "each step gets a verdict, and names its frames" {
   file = MoveFile.read("camera-move 1\norder xyz\n1 0 0 170\n2 0 0 179\n7 0 0 -172\n8 0 20 -152\n")
   expect of_file(file, 0.1) == [
-    Finding { from: 1, to: 2, verdict: :smooth },
-    Finding { from: 2, to: 7, verdict: :jump },
-    Finding { from: 7, to: 8, verdict: :swing(0.877) },
+    Step { from: 1, to: 2, verdict: :smooth },
+    Step { from: 2, to: 7, verdict: :jump },
+    Step { from: 7, to: 8, verdict: :swing(0.877) },
   ]
 }
 

@@ -7,7 +7,7 @@ import cli
 import io
 import system
 import ./angles { Order, Places, all_places }
-import ./check { Finding }
+import ./check
 import ./fewer_places
 import ./limits { Limits, SwingLimit, Tolerance, default_swing_limit, default_tolerance }
 import ./move { Move, has_frames_of, is_rounding_of, never_jumps }
@@ -17,6 +17,7 @@ import ./playback { Mismatch }
 import ./repair
 import ./report
 import ./shot { Shot }
+import ./step { Step, all_smooth, covers }
 
 claim never uses files except [io.is_same_file, io.read, io.save]
 
@@ -33,9 +34,9 @@ claim before io.save(path, _, _) {
 // What's saved is a move that keeps every rule, for the options that were given.
 claim before io.save(_, contents, _) {
   any cli.read<Options>(_, _, _, _, _) returned options {
-    any playback.verify(text, move, shot, tolerance) returned _ {
+    any playback.verify(text, move, shot, limits) returned _ {
       contents == text.bytes
-        and tolerance == options.tolerance
+        and limits.tolerance == options.tolerance
         and contents == move.file_text().bytes
         and has_frames_of(move, shot)
         and never_jumps(move)
@@ -53,9 +54,9 @@ claim before io.save(_, _, _) {
 
 // The old reader found that move in it, and showed that shot within the tolerance.
 claim before io.save(_, contents, _) {
-  any playback.verify(_, move, shot, tolerance) returned _ {
+  any playback.verify(_, move, shot, limits) returned _ {
     playback.was_read_back(contents, move)
-      and playback.was_within_tolerance(contents, shot, tolerance)
+      and playback.was_within_tolerance(contents, shot, limits.tolerance)
   }
 }
 
@@ -108,10 +109,10 @@ claim before io.save(_, _, _) {
   }
 }
 
-// These findings are what checking the file gave, with --swing as the limit.
-spec fn was_checked(file: MoveFile, findings: [Finding], options: Options) -> Bool {
-  check.covers(findings, file.keys) and any check.of_file(checked, limit) returned found {
-    identical(checked, file) and limit == options.swing and found == findings
+// These steps are what checking the file gave, with --swing as the limit.
+spec fn was_checked(file: MoveFile, steps: [Step], options: Options) -> Bool {
+  covers(steps, file.keys) and any check.of_file(checked, limit) returned found {
+    identical(checked, file) and limit == options.swing and found == steps
   }
 }
 
@@ -155,11 +156,12 @@ Options is cli.Cli {
 
 fn Options.limits(self) -> Limits { Limits { tolerance: @tolerance, swing: @swing } }
 
-// The report on the checked move was printed, with --swing as its limit. `has_swings` says whether
-// any step was over that, or reversed.
+// The move was played with --swing as its limit, and the report on it was printed. `has_swings`
+// says whether that lists any.
 spec fn was_reported(options: Options, has_swings: Bool) -> Bool {
-  any playback.verify(_, move, _, _) returned played {
-    has_swings == played.steps.any(step => playback.is_swing(step, options.swing))
+  any playback.verify(_, move, _, given) returned played {
+    given.swing == options.swing
+      and has_swings == played.steps.any(step => step.verdict is :swing(_))
       and any report.describe(described, measured, limits) returned text {
         described == move
           and measured == played
@@ -174,13 +176,13 @@ spec fn was_reported(options: Options, has_swings: Bool) -> Bool {
 spec fn was_check_reported(options: Options, has_faults: Bool) -> Bool {
   any io.read(path, _) returned input {
     any MoveFile.read(given) returned file {
-      any report.describe_check(frame_count, order, findings) returned text {
+      any report.describe_check(frame_count, order, steps) returned text {
         identical(path, options.shot.path())
           and given == input
           and frame_count == file.keys.size
           and order == file.order
-          and was_checked(file, findings, options)
-          and has_faults == findings.any(found => found.verdict is not :smooth)
+          and was_checked(file, steps, options)
+          and has_faults == steps.any(step => step.verdict is not :smooth)
           and Console.print(text) called
       }
     }
@@ -233,7 +235,7 @@ fn save_and_report(options: Options, out: Path, move: Move, shot: Shot, first_li
   claim if succeeds { was_reported(options, not result) }
 
   text = move.file_text()
-  played = playback.verify(text, move, shot, options.tolerance) catch e {
+  played = playback.verify(text, move, shot, options.limits()) catch e {
     may_be_rounding = e is Mismatch(:out_of_tolerance(_)) and move.places < all_places
     advice = if may_be_rounding { " (give more --places, or a wider --tolerance)" } else { "" }
     fail Failure { message: "nothing was written, because {e}{advice}" }
@@ -246,7 +248,7 @@ fn save_and_report(options: Options, out: Path, move: Move, shot: Shot, first_li
     Log.line("movewriter: the move was written, but its report was lost")
   }
 
-  played.swings(options.swing).is_empty()
+  all_smooth(played.steps)
 }
 
 // Returns true if the file has no jumps or swings.
@@ -259,13 +261,13 @@ fn check_move(options: Options) -> Bool {
   }
 
   file = MoveFile.read(input) catch e { fail options.refusal("{e}") }
-  findings = check.of_file(file, options.swing)
-  Console.print(report.describe_check(file.keys.size, file.order, findings))
+  steps = check.of_file(file, options.swing)
+  Console.print(report.describe_check(file.keys.size, file.order, steps))
   if is_output_lost() {
     Log.line("movewriter: the file was checked, but its report was lost")
   }
 
-  check.is_clean(findings)
+  all_smooth(steps)
 }
 
 // The runtime only mentions lost output if the exit code is 0, so a list of swings could vanish.

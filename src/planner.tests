@@ -4,11 +4,12 @@ import ./old_module { OldMove }
 import ./orientation { Orientation }
 import ./playback { Playback }
 import ./samples { about_x, about_y, about_z, old_writers_file, shot_of, xyz }
+import ./step { all_smooth }
 
 // Plans a move, and has the old reader check it and play it.
 fn play(shot: Shot, permitted: [Order], limits: Limits = Limits {}) -> Playback {
   planned = plan(shot, permitted, limits)
-  playback.verify(planned.file_text(), planned, shot, limits.tolerance)
+  playback.verify(planned.file_text(), planned, shot, limits)
 }
 
 fn columns(shot: Shot, order: Order) -> List<[Degrees; 3]> {
@@ -33,8 +34,8 @@ test "a shot that never went wrong gets the old writer's file" {
 
 test "a near miss of the pole is mended by another order, if one is permitted" {
   near_miss = shot_of([80.0, 85.0, 90.0, 95.0].map(angle => about_y(angle).times(about_z(1.0))))
-  expect play(near_miss, [:xyz]).swings(0.1).map(step => Int(step.from)) == [1, 2, 3]
-  expect play(near_miss, Order.all).swings(0).is_empty()
+  expect play(near_miss, [:xyz]).steps.map(step => step.verdict is :swing(_)) == [true, true, true]
+  expect play(near_miss, Order.all).worst_deviation == 0
 }
 
 test "a slow pan past the pole gets an order whose angles don't spin" {
@@ -76,7 +77,7 @@ fn total_cost(shot: Shot, chosen: [Angles], order: Order) -> Cost {
 test "an angle that steps by exactly half a turn goes the way that the camera did" {
   roll = each(10.0, -10.0)
   shot = shot_of([xyz(0.0, 40.0, each(0.0, 90.0)), xyz(roll, 40.0, 180.0)])
-  expect play(shot, [:xyz]).steps[0].deviation < 10
+  expect play(shot, [:xyz]).worst_deviation < 10
 }
 
 // A tilt about `order`'s middle axis, with the given turns about its first and last.
@@ -95,7 +96,7 @@ test "a tilt that lands exactly on the pole goes straight through" {
   tilt = shot_of([70.0, 80.0, 90.0, 100.0].map(angle => turned(order, 35.0, side * angle, -60.0)))
   keys = plan(tilt, [order], Limits {}).keys
   expect keys.all(key => key.angles.first == 35 and key.angles.last == -60)
-  expect play(tilt, [order], Limits { tolerance: 0.002 }).swings(0).is_empty()
+  expect play(tilt, [order], Limits { tolerance: 0.002 }).worst_deviation == 0
 }
 
 test "a shot that starts or ends on the pole takes its angles from the other frames" {
@@ -107,13 +108,13 @@ test "a shot that starts or ends on the pole takes its angles from the other fra
 test "a camera that pans as it tilts onto the pole, or off it, doesn't swing" {
   onto: List<Orientation> = [xyz(0.0, 80.0, 0.0), xyz(0.0, 90.0, 20.0)]
   shot = shot_of(each(onto, onto.reversed()))
-  expect play(shot, Order.all).swings(0.1) == []
+  expect all_smooth(play(shot, Order.all).steps)
 }
 
 test "a rest on the pole is used to line up with the way out" {
   rest = List.filled(4, xyz(10.0, 90.0, 10.0))
   shot = shot_of([xyz(10.0, 80.0, 10.0)] + rest + [xyz(70.0, 80.0, 70.0)])
-  expect play(shot, [:xyz], Limits { tolerance: each(0.01, 20) }).swings(0).is_empty()
+  expect play(shot, [:xyz], Limits { tolerance: each(0.01, 20) }).worst_deviation == 0
 }
 
 test "a camera that stays on the pole turns one angle, despite noise" {
@@ -131,15 +132,15 @@ test "a camera that stays on the pole turns one angle, despite noise" {
 
 test "a wider tolerance lets a near miss go through the pole" {
   near_miss = shot_of([80.0, 85.0, 90.0, 95.0].map(angle => about_y(angle).times(about_z(0.05))))
-  expect not play(near_miss, [:xyz]).swings(0.1).is_empty()
+  expect not all_smooth(play(near_miss, [:xyz]).steps)
 
   loose = play(near_miss, [:xyz], Limits { tolerance: 0.06 })
-  expect loose.swings(0.1).is_empty() and loose.worst_frame_error == 0.05
+  expect all_smooth(loose.steps) and loose.worst_frame_error == 0.05
 }
 
 test "a wider tolerance doesn't spoil a smooth way through the pole" {
   shot = shot_of([xyz(67.0, 88.0, -21.0), xyz(81.0, 90.0, -36.0), xyz(96.0, 90.3, -42.0)])
-  expect play(shot, [:xyz], Limits { tolerance: each(0.01, 0.5, 5) }).swings(0.1) == []
+  expect all_smooth(play(shot, [:xyz], Limits { tolerance: each(0.01, 0.5, 5) }).steps)
 }
 
 type Tilt = Int where -15 <= it <= 15
@@ -194,7 +195,7 @@ test "a frame on the pole doesn't swing if some first angle is well within the l
   // A wide tolerance lets the neighbors onto the pole too, which mustn't make things worse.
   swing = least + Degrees.units(least.units / 4) + 0.005
   for tolerance in [default_tolerance, Degrees(reach.abs()) + 0.002] {
-    expect play(shot, [order], Limits { tolerance, swing }).swings(swing) == []
+    expect all_smooth(play(shot, [order], Limits { tolerance, swing }).steps)
   }
 }
 
@@ -269,7 +270,7 @@ test "a move that only swings between two eighths loses to one that doesn't swin
 
   // One way through the pole strays by 0.221° at the eighths, and by 0.223° at its peak.
   swing: Degrees = each(0.220, 0.221, 0.222, 0.223)
-  expect play(shot_through(stored, :zxy), [:zxy], Limits { swing }).swings(swing) == []
+  expect all_smooth(play(shot_through(stored, :zxy), [:zxy], Limits { swing }).steps)
 }
 
 // Multiples of 45° often land on a pole, or half a turn apart. The nudges are around the tolerance.
@@ -289,7 +290,7 @@ test "any shot keeps its frames and orientations, and never jumps" (
   if poses.is_empty() { return }
   shot = shot_of(poses.map(pose => pose.orientation()))
   planned = plan(shot, [order], Limits { tolerance })
-  _ = playback.verify(planned.file_text(), planned, shot, tolerance)
+  _ = playback.verify(planned.file_text(), planned, shot, Limits { tolerance })
 
   keys = OldMove.read(planned.file_text()).keys()
   expect keys.map(key => key.frame) == List.filled_by(poses.size, at => at + 1)
@@ -327,7 +328,7 @@ test "the planner counts a step as a swing exactly when the report would" (
   to = Angles { first: from.first + a, middle: from.middle + b, last: from.last + c }
   shot = shot_through([from, to], order)
   stepped = Move.new(shot, order, [from, to])
-  reported = playback.verify(stepped.file_text(), stepped, shot, 0.01).steps[0].deviation
+  reported = playback.verify(stepped.file_text(), stepped, shot, Limits {}).worst_deviation
 
   intended = Motion.between(shot.poses[0].orientation, shot.poses[1].orientation)
   for swing in [reported - 0.001, reported].filter_map(limit => SwingLimit.of(limit)) {
@@ -343,7 +344,7 @@ fn with_usual_angles(shot: Shot, order: Order) -> Move {
 // Adds up how far the old reader strays beyond the swing limit, at the points that the planner
 // looks at.
 fn excess_at_eighths(move: Move, shot: Shot) -> Degrees {
-  _ = playback.verify(move.file_text(), move, shot, 0.01)
+  _ = playback.verify(move.file_text(), move, shot, Limits {})
   played = OldMove.read(move.file_text())
   var excess: Degrees = 0
   for at in 1..shot.poses.size {
@@ -377,6 +378,6 @@ test "the move that's best at the eighths can peak a little higher, and is repor
 
   (planned, usual) = (plan(shot, [:yzx], Limits {}), with_usual_angles(shot, :yzx))
   expect excess_at_eighths(planned, shot) <= excess_at_eighths(usual, shot)
-  expect playback.verify(usual.file_text(), usual, shot, 0.01).steps[0].deviation == 49.918
-  expect play(shot, [:yzx]).steps[0].deviation == 49.921
+  expect playback.verify(usual.file_text(), usual, shot, Limits {}).worst_deviation == 49.918
+  expect play(shot, [:yzx]).worst_deviation == 49.921
 }

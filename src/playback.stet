@@ -1,47 +1,18 @@
 // Plays a move file through the old reader, and compares what it shows with the shot.
 import ./angles { Degrees, Order }
-import ./limits { SwingLimit, Tolerance }
+import ./limits { Limits, SwingLimit, Tolerance }
 import ./motion { Motion, Turn, sample_count, share_at }
 import ./move { Key, Move, has_frames_of }
 import ./old_module { OldKey, OldMove }
 import ./orientation { degrees_between }
 import ./peak { blend_error }
-import ./shot { Frame, Pose, Shot }
+import ./shot { Frame, Shot }
+import ./step { Step, Verdict, covers, is_verdict_on }
 
-// How far the old reader strays from the intended motion between two neighboring frames.
-pub data Step {
-  from: Frame,
-  to: Frame,
-  deviation: Degrees,
-  is_reversed: Bool = false,  // it takes a half turn against the direction that the shot gives it
-}
-
-// A reversal strays by 180°, which the widest limit would let pass.
-pub spec fn is_swing(step: Step, limit: SwingLimit) -> Bool {
-  step.deviation > limit or step.is_reversed
-}
-
-pub data Playback { worst_frame_error: Degrees, steps: List<Step> }
-
-pub fn Playback.swings(self, limit: SwingLimit) -> List<Step> {
-  claim every step in @steps { result.has(step) == is_swing(step, limit) }
-
-  @steps.filter(step => step.deviation > limit or step.is_reversed)
-}
-
-// No two neighboring frames go unmeasured, and each measurement names its frames.
-spec fn covers(steps: [Step], poses: [Pose]) -> Bool {
-  steps.size == poses.size - 1 and every at, step in steps {
-    step.from == poses[at].frame and step.to == poses[at + 1].frame
-  }
-}
-
-// Each step was compared with the direction that the shot gives it.
-spec fn marks_reversals(steps: [Step], order: Order, keys: [Key], shot: Shot) -> Bool {
-  steps.size < keys.size and keys.size == shot.poses.size and every at, step in steps {
-    step.is_reversed
-      == shot.motion_to(at + 1).is_reversed_by(keys[at].angles, keys[at + 1].angles, order)
-  }
+pub data Playback {
+  worst_frame_error: Degrees,
+  worst_deviation: Degrees,  // the farthest that any step strays, whether or not it's a swing
+  steps: List<Step>,
 }
 
 // Rounding to fewer places can take a frame out of tolerance. Otherwise either of these means a bug
@@ -99,15 +70,14 @@ pub spec fn was_within_tolerance(text: [u8], shot: Shot, tolerance: Tolerance) -
 }
 
 // Fails unless the old reader finds exactly `move` in `text`, and every frame is within tolerance.
-pub fn verify(text: Str, move: Move, shot: Shot, tolerance: Tolerance) -> Playback {
+pub fn verify(text: Str, move: Move, shot: Shot, limits: Limits) -> Playback {
   proved require has_frames_of(move, shot)
   claim if succeeds { was_read_back(text.bytes, move) }
-  claim if succeeds { was_within_tolerance(text.bytes, shot, tolerance) }
-  claim if succeeds { covers(result.steps, shot.poses) }
-  claim if succeeds { marks_reversals(result.steps, move.order, move.keys, shot) }
+  claim if succeeds { was_within_tolerance(text.bytes, shot, limits.tolerance) }
+  claim if succeeds { covers(result.steps, move.keys) }
   claim if succeeds {
     any OldMove.read(given) returned played {
-      given == text and every step in result.steps { was_played(played, step) }
+      given == text and were_played(played, result, move.order, move.keys, shot, limits.swing)
     }
   }
 
@@ -116,10 +86,7 @@ pub fn verify(text: Str, move: Move, shot: Shot, tolerance: Tolerance) -> Playba
     fail Mismatch.misread
   }
 
-  Playback {
-    worst_frame_error: play_frames(played, shot, tolerance),
-    steps: play_steps(played, move.order, move.keys, shot),
-  }
+  play(played, move.order, move.keys, shot, limits)
 }
 
 // Returns true if `verify` would find every frame within the tolerance. The old reader is only
@@ -161,38 +128,52 @@ fn play_frames(played: OldMove, shot: Shot, tolerance: Tolerance) -> Degrees {
   angles.rounded(worst)
 }
 
-// `order` and `keys` are what the file holds, and only guide the search for each step's peak.
-fn play_steps(played: OldMove, order: Order, keys: [Key], shot: Shot) -> List<Step> {
+// Plays every frame and step. `order` and `keys` are what the file holds.
+fn play(played: OldMove, order: Order, keys: [Key], shot: Shot, limits: Limits) -> Playback {
   proved require keys.size == shot.poses.size
-  proved require every at, key in keys { key.frame == shot.poses[at].frame }
-  claim covers(result, shot.poses) and marks_reversals(result, order, keys, shot)
-  claim every step in result { was_played(played, step) }
+  claim if succeeds { showed_frames(played, shot, limits.tolerance) }
+  claim if succeeds { were_played(played, result, order, keys, shot, limits.swing) }
 
-  var steps = List<Step>()
-  for at in 1..shot.poses.size {
-    (start, end) = (shot.poses[at - 1], shot.poses[at])
-    intended = shot.motion_to(at)
-    deviation =
-      intended.deviation_by(turn => play_step(played, order, keys[at - 1], keys[at], turn))
-    steps.push(Step {
-      from: start.frame,
-      to: end.frame,
-      deviation: angles.rounded(deviation),
-      is_reversed: intended.is_reversed_by(keys[at - 1].angles, keys[at].angles, order),
-    })
+  worst_frame_error = play_frames(played, shot, limits.tolerance)
+  var steps = List<Step>(), worst_deviation: Degrees = 0
+  for at in 1..keys.size {
+    (start, end, intended) = (keys[at - 1], keys[at], shot.motion_to(at))
+    gap = intended.deviation_by(turn => play_step(played, order, start, end, turn))
+    deviation = angles.rounded(gap)
+    is_reversed = intended.is_reversed_by(start.angles, end.angles, order)
+    verdict = Verdict.of(deviation, is_reversed, limits.swing)
+    steps.push(Step { from: start.frame, to: end.frame, verdict })
+    worst_deviation = max(worst_deviation, deviation)
   }
 
-  steps
+  Playback { worst_frame_error, worst_deviation, steps }
 }
 
-// The step's deviation is what playing its two frames gave.
-spec fn was_played(played: OldMove, step: Step) -> Bool {
-  any play_step(asked, _, start, end, _) returned gap {
-    identical(asked, played)
-      and start.frame == step.from
-      and end.frame == step.to
-      and step.deviation == angles.rounded(gap)
-  }
+// No two neighboring frames go unmeasured. Each step's verdict comes from playing its frames, and
+// from comparing it with the direction that the shot gives it. None strayed more than the worst.
+spec fn were_played(
+  played: OldMove,
+  found: Playback,
+  order: Order,
+  keys: [Key],
+  shot: Shot,
+  limit: SwingLimit,
+) -> Bool {
+  found.steps.size == keys.size - 1
+    and keys.size == shot.poses.size
+    and every at, step in found.steps {
+      (start, end) = (keys[at], keys[at + 1])
+      is_reversed = shot.motion_to(at + 1).is_reversed_by(start.angles, end.angles, order)
+      step.from == start.frame
+        and step.to == end.frame
+        and any play_step(asked, _, from, to, _) returned gap {
+          identical(asked, played)
+            and from == start
+            and to == end
+            and is_verdict_on(step.verdict, angles.rounded(gap), is_reversed, limit)
+            and angles.rounded(gap) <= found.worst_deviation
+        }
+    }
 }
 
 // Returns how far the old reader strays from one turn.
@@ -220,24 +201,26 @@ fn share_of(time: F64, start: Key, end: Key) -> F64 {
   (time - F64(start.frame)) / F64(end.frame - start.frame)
 }
 
-// Returns the deviation that `verify` would give a step, if that's over the limit. Python takes
-// most of a run's time, so the old reader is only asked where it could change the last digit.
-pub fn swing_size(
+// Returns the verdict that `verify` would give a step. Python takes most of a run's time, so the
+// old reader is only asked where it could change the last digit.
+pub fn verdict_on(
   played: OldMove,
   order: Order,
   start: Key,
   end: Key,
   intended: Motion,
   limit: SwingLimit,
-) -> Degrees? {
-  claim if result is some(size) { size > limit }
+) -> Verdict {
+  claim result is not :jump
+  claim if result is :swing(size) {
+    size > limit or intended.is_reversed_by(start.angles, end.angles, order)
+  }
 
   // What this search can miss is too little to round to more than the limit.
-  if not intended.turns.all(
-    turn => peak.exceeds(start.angles, end.angles, order, turn, F64(limit))
-  ) {
-    return none
-  }
+  may_stray =
+    intended.turns.all(turn => peak.exceeds(start.angles, end.angles, order, turn, F64(limit)))
+  is_reversed = intended.is_reversed_by(start.angles, end.angles, order)
+  if not may_stray and not is_reversed { return :smooth }
 
   estimate = intended.deviation_by(turn => estimate_step(order, start, end, turn))
   var size = angles.rounded(estimate - blend_error)
@@ -245,7 +228,7 @@ pub fn swing_size(
     size = angles.rounded(intended.deviation_by(turn => play_step(played, order, start, end, turn)))
   }
 
-  if size > limit { size } else { none }
+  Verdict.of(size, is_reversed, limit)
 }
 
 // Returns what `play_step` would, to within `blend_error`.

@@ -1,15 +1,14 @@
 import ./angles { Angles }
+import ./check
 import ./move_file { MoveFile }
 import ./samples { about_y, about_z, old_writers_file, shot_of, xyz }
+import ./shot { Pose }
 
 fn old_writers_swings(shot: Shot) -> List<Step> {
   keys =
     shot.poses.map(pose => Key { frame: pose.frame, angles: Angles.of(pose.orientation, :xyz) })
   played = OldMove.read(old_writers_file(shot, "xyz"))
-  Playback {
-    worst_frame_error: play_frames(played, shot, 0.01),
-    steps: play_steps(played, :xyz, keys, shot),
-  }.swings(0.1)
+  play(played, :xyz, keys, shot, Limits {}).steps.filter(step => step.verdict is not :smooth)
 }
 
 fn pan() -> Shot {
@@ -21,14 +20,14 @@ fn pan_move() -> Move {
 }
 
 test "the old writer's spin is flagged, at the step where it happens" {
-  expect old_writers_swings(pan()) == [Step { from: 2, to: 3, deviation: 180 }]
+  expect old_writers_swings(pan()) == [Step { from: 2, to: 3, verdict: :swing(180) }]
 }
 
 test "the old writer's flip over the pole is flagged" {
   swings = old_writers_swings(shot_of([87.0, 89.0, 91.0, 93.0].map(angle => about_y(angle))))
 
   // It circles the pole at a distance of 1°, where it should have gone straight across.
-  expect swings == [Step { from: 2, to: 3, deviation: 1 }]
+  expect swings == [Step { from: 2, to: 3, verdict: :swing(1) }]
 }
 
 test "a spin is found across a gap, and at the largest frame numbers" {
@@ -38,7 +37,7 @@ test "a spin is found across a gap, and at the largest frame numbers" {
     Pose { frame: to, orientation: about_z(181.0) },
   ])
 
-  expect old_writers_swings(two_frames) == [Step { from, to, deviation: 180 }]
+  expect old_writers_swings(two_frames) == [Step { from, to, verdict: :swing(180) }]
 }
 
 // Plays one step of a move in the order xyz, whose shot is exactly those angles.
@@ -48,7 +47,7 @@ fn deviation_of_step(from: Frame, to: Frame, start: Angles, end: Angles) -> Degr
   }))
 
   stepped = Move.new(two_frames, :xyz, [start, end])
-  verify(stepped.file_text(), stepped, two_frames, 0.002).steps[0].deviation
+  verify(stepped.file_text(), stepped, two_frames, Limits { tolerance: 0.002 }).worst_deviation
 }
 
 test "a peak between two eighths is measured, wherever the frames are" {
@@ -72,14 +71,14 @@ test "a fast pan doesn't seem to swing where the old reader's times are coarse" 
 }
 
 test "an unwrapped pan plays back exactly" {
-  played = verify(pan_move().file_text(), pan_move(), pan(), 0.002)
-  expect played.worst_frame_error == 0 and played.steps.size == 3 and played.swings(0).is_empty()
+  played = verify(pan_move().file_text(), pan_move(), pan(), Limits { tolerance: 0.002 })
+  expect played.worst_frame_error == 0 and played.steps.size == 3 and played.worst_deviation == 0
 }
 
 test "a half turn that goes against its direction is a swing, whatever the limit" {
   forward = shot_of([about_z(0.0), about_z(180.0)])
   directed = forward.with_directed_steps([true])
-  limit: SwingLimit = each(0.1, 180)
+  swing: SwingLimit = each(0.1, 180)
   for (shot, pan_to, is_listed) in [
     (directed, 180, false),
     (directed, -180, true),
@@ -87,8 +86,10 @@ test "a half turn that goes against its direction is a swing, whatever the limit
   ] {
     stored = [0, pan_to].map(angle => Angles { first: 0, middle: 0, last: Degrees(angle) })
     panned = Move.new(shot, :xyz, stored)
-    expect verify(panned.file_text(), panned, shot, 0.01).swings(limit)
-      == if is_listed { [Step { from: 1, to: 2, deviation: 180, is_reversed: true }] } else { [] }
+    steps = [Step { from: 1, to: 2, verdict: if is_listed { :swing(180) } else { :smooth } }]
+    expect verify(panned.file_text(), panned, shot, Limits { swing }).steps == steps
+    expect check.of_move(panned, shot, swing) == steps
+    expect check.has_excess(panned, shot, swing) == (is_listed and swing < 180)
   }
 }
 
@@ -103,14 +104,14 @@ test "a file that isn't the chosen move is refused" {
   )
 
   text = pan_move().file_text().replace(right, wrong)
-  expect verify(text, pan_move(), pan(), 0.01) fails Mismatch.misread
+  expect verify(text, pan_move(), pan(), Limits {}) fails Mismatch.misread
 }
 
 test "a frame that's outside the tolerance is refused" {
   other = shot_of([177.0, 179.0, 181.0, 183.011].map(angle => about_z(angle)))
   text = pan_move().file_text()
-  expect verify(text, pan_move(), other, 0.01) fails Mismatch.out_of_tolerance(4)
-  expect verify(text, pan_move(), other, 0.012).worst_frame_error == 0.011
+  expect verify(text, pan_move(), other, Limits {}) fails Mismatch.out_of_tolerance(4)
+  expect verify(text, pan_move(), other, Limits { tolerance: 0.012 }).worst_frame_error == 0.011
 }
 
 test "whichever frame is off, and about whichever axis, it's refused" {
@@ -120,9 +121,12 @@ test "whichever frame is off, and about whichever axis, it's refused" {
     if pose.frame == frame { pose.orientation.times(nudge) } else { pose.orientation }
   }))
 
-  expect verify(pan_move().file_text(), pan_move(), other, 0.01) fails Mismatch.out_of_tolerance(
-    frame
-  )
+  expect verify(
+    pan_move().file_text(),
+    pan_move(),
+    other,
+    Limits {},
+  ) fails Mismatch.out_of_tolerance(frame)
 }
 
 type Stride = Degrees where -180 <= it <= 180
@@ -144,11 +148,11 @@ fn MoveFile.motion(self) -> Motion {
 }
 
 fn expect_swing_as_reported(file: MoveFile, other_limit: SwingLimit) {
-  reported = play_steps(file.played, file.order, file.keys, file.shot)[0].deviation
+  reported = play(file.played, file.order, file.keys, file.shot, Limits {}).worst_deviation
   near = [reported - 0.001, reported].filter_map(limit => SwingLimit.of(limit))
   for limit in near + [0, other_limit] {
-    size = swing_size(file.played, file.order, file.keys[0], file.keys[1], file.motion(), limit)
-    expect size == if reported > limit { some(reported) } else { none }
+    verdict = verdict_on(file.played, file.order, file.keys[0], file.keys[1], file.motion(), limit)
+    expect verdict == if reported > limit { Verdict.swing(reported) } else { :smooth }
   }
 }
 

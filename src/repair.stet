@@ -1,21 +1,22 @@
 // Chooses the move to write in place of a move file that already exists.
 import ./angles { Degrees, Order, half_turn, within_half_turn }
 import ./candidates
-import ./check { Finding, excess, is_clean, total_beyond }
+import ./check
 import ./limits { Limits, SwingLimit }
 import ./move { Key, Move, has_frames_of }
 import ./move_file { MoveFile, max_angle }
 import ./planner
 import ./shot { Frame, Shot }
+import ./step { Step, all_smooth, covers, total_beyond, total_excess }
 
 // `before` is what checking the file found, and `shot` is what the move has to follow.
-pub data Repair { before: List<Finding>, shot: Shot, move: Move }
+pub data Repair { before: List<Step>, shot: Shot, move: Move }
 
 // The shot is the file's, and goes the file's way round on each step that had nothing wrong.
-pub spec fn is_intended(shot: Shot, file: MoveFile, before: [Finding]) -> Bool {
+pub spec fn is_intended(shot: Shot, file: MoveFile, before: [Step]) -> Bool {
   identical(shot.poses, file.shot.poses)
     and shot.is_directed.size == before.size
-    and every at, found in before { shot.is_directed[at] == (found.verdict is :smooth) }
+    and every at, step in before { shot.is_directed[at] == (step.verdict is :smooth) }
 }
 
 // Someone may have meant the spin between these frames, and a repair would stop it.
@@ -46,20 +47,20 @@ pub spec fn has_no_jumps(file: MoveFile) -> Bool {
   }
 }
 
-// The move is the file's own. Or else the file swings, and the move was found to have no swings, or
-// to stray strictly less beyond the limit. `before` is what checking the file found.
+// The move is the file's own. Or else the file swings, and the move was found to stay within the
+// limit, or to stray strictly less beyond it. `before` is what checking the file found.
 pub spec fn is_no_worse(
   move: Move,
   file: MoveFile,
   intended: Shot,
-  before: [Finding],
+  before: [Step],
   limit: SwingLimit,
 ) -> Bool {
   if move.order == file.order and move.keys == file.keys {
     true
   } else {
-    before.any(found => found.verdict is :swing(_))
-      and (any check.has_swings(checked, shot, given) returned false {
+    before.any(step => step.verdict is :swing(_))
+      and (any check.has_excess(checked, shot, given) returned false {
         checked == move and identical(shot, intended) and given == limit
       }
         or any check.of_move(checked, shot, given) returned after {
@@ -96,7 +97,7 @@ pub fn of_file(file: MoveFile, permitted: [Order], limits: Limits) -> Repair {
   }
 
   before = check.of_file(file, limits.swing)
-  intended = file.shot.with_directed_steps(before.map(found => found.verdict is :smooth))
+  intended = file.shot.with_directed_steps(before.map(step => step.verdict is :smooth))
   chosen = choose(file, intended, before, permitted, limits)
   Repair { before, shot: intended, move: chosen }
 }
@@ -115,11 +116,11 @@ fn winds(from: Degrees, to: Degrees) -> Bool {
 fn choose(
   file: MoveFile,
   intended: Shot,
-  before: [Finding],
+  before: [Step],
   permitted: [Order],
   limits: Limits,
 ) -> Move {
-  proved require check.covers(before, file.keys) and identical(intended.poses, file.shot.poses)
+  proved require covers(before, file.keys) and identical(intended.poses, file.shot.poses)
   claim if succeeds {
     permitted.has(result.order) and has_frames_of(result, file.shot)
   }
@@ -129,21 +130,25 @@ fn choose(
   }
 
   is_permitted = permitted.has(file.order)
-  may_stay = is_permitted and not before.any(found => found.verdict is :jump)
+  may_stay = is_permitted and not before.any(step => step.verdict is :jump)
 
   // Nothing could stray less than this, so there's no need to plan.
-  if may_stay and is_clean(before) { return unchanged(file) }
+  if may_stay and all_smooth(before) { return unchanged(file) }
 
   // Rigs are set up for the file's order.
   if is_permitted {
     same_order = plan(file, intended, [file.order], limits)
-    if not check.has_swings(same_order, intended, limits.swing) { return same_order }
+    if not check.has_excess(same_order, intended, limits.swing) { return same_order }
   }
 
   planned = plan(file, intended, permitted, limits)
   if not may_stay { return planned }
   after = check.of_move(planned, intended, limits.swing)
-  if excess(after, limits.swing) < excess(before, limits.swing) { planned } else { unchanged(file) }
+  if total_excess(after, limits.swing) < total_excess(before, limits.swing) {
+    planned
+  } else {
+    unchanged(file)
+  }
 }
 
 // Plans a move, and if that's in the file's order, starts it from the file's own first angles. The

@@ -50,7 +50,7 @@ test "a file that swings stays as it is if the planned move only ties with it" {
 test "a file that swings stays as it is if the planned move only seems better at the eighths" {
   file = file_of(:yzx, "1 180 135 -45\n2 73.705 16.357 58.602\n")
   planned = planner.plan(file.shot, [:yzx], Limits {})
-  expect reported_excess(planned, file, Limits {}) > excess(check.of_file(file, 0.1), 0.1)
+  expect reported_excess(planned, file, Limits {}) > total_excess(check.of_file(file, 0.1), 0.1)
   expect repaired(file, [:yzx]).is_copy_of(file)
 }
 
@@ -112,13 +112,14 @@ fn AnyFile.read(self) -> MoveFile {
 
 fn intended_by(file: MoveFile, limits: Limits) -> Shot {
   own = check.of_file(file, limits.swing)
-  file.shot.with_directed_steps(own.map(found => found.verdict is not :jump | :swing(_)))
+  file.shot.with_directed_steps(own.map(step => step.verdict is not :jump | :swing(_)))
 }
 
 // Adds up the sizes that a move's report would print, less the limit.
 fn reported_excess(move: Move, file: MoveFile, limits: Limits) -> Degrees {
-  played = playback.verify(move.file_text(), move, intended_by(file, limits), limits.tolerance)
-  played.swings(limits.swing).sum(step => step.deviation - limits.swing)
+  played = playback.verify(move.file_text(), move, intended_by(file, limits), limits)
+  sizes = played.steps.filter_map(step => if step.verdict is :swing(size) { size } else { none })
+  sizes.sum(size => size - limits.swing)
 }
 
 // Takes the planned steps one by one from the file's first angles. On the far side of the pole, the

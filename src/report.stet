@@ -1,93 +1,77 @@
 // What the command prints about a move that it has written, or a file that it has checked.
-import ./angles { Degrees, Order }
-import ./check { Finding }
+import ./angles { Order }
 import ./limits { Limits }
 import ./move { Move }
-import ./playback { Playback, Step }
+import ./playback { Playback }
+import ./step { Step }
 
 // Returns the report, without its last newline.
 pub fn describe(move: Move, played: Playback, limits: Limits) -> Text {
-  // It ends with a line for each step that's a swing, in turn, and for no other.
-  claim result.bytes
-    == summary(move, played, limits).bytes
-      + lines_for(played.steps.filter(step => playback.is_swing(step, limits.swing)))
+  claim result.bytes == summary(move, played, limits).bytes + lines_for(played.steps)
 
-  summary(move, played, limits) + list(played.swings(limits.swing))
-}
-
-fn list(swings: [Step]) -> Text {
-  claim result.bytes == lines_for(swings)
-
-  var text = ""
-  for swing in swings {
-    text.add("\nswing: frames {swing.from} to {swing.to}, {swing.deviation}°")
-  }
-
-  text
-}
-
-spec fn lines_for(swings: [Step]) -> [u8] {
-  swings.flat_map(step => "\nswing: frames {step.from} to {step.to}, {step.deviation}°".bytes)
+  summary(move, played, limits) + list(played.steps)
 }
 
 fn summary(move: Move, played: Playback, limits: Limits) -> Text {
-  worst_between: Degrees = played.steps.map(step => step.deviation).max() else 0
   """
     {title(move.keys.size, move.order)}
     worst error on a frame: {played.worst_frame_error}° (tolerance {limits.tolerance}°)
-    worst error found between frames: {worst_between}° (swing limit {limits.swing}°)
-    {played.swings(limits.swing).size.with_noun("swing", "swings")}
+    worst error found between frames: {played.worst_deviation}° (swing limit {limits.swing}°)
+    {swing_count(played.steps)}
     """
+}
+
+// Returns the report of --check, without its last newline.
+pub fn describe_check(frame_count: Size, order: Order, steps: [Step]) -> Text {
+  claim result.bytes == check_summary(frame_count, order, steps).bytes + lines_for(steps)
+
+  check_summary(frame_count, order, steps) + list(steps)
+}
+
+fn check_summary(frame_count: Size, order: Order, steps: [Step]) -> Text {
+  "{title(frame_count, order)}\n{counts(steps)}"
+}
+
+// Returns the line that a repair's report begins with.
+pub fn describe_before(order: Order, steps: [Step]) -> Text {
+  "before: axis order {order.name}, {counts(steps)}"
 }
 
 fn title(frame_count: Size, order: Order) -> Text {
   "{frame_count.with_noun("frame", "frames")}, axis order {order.name}"
 }
 
-// Returns the report of --check, without its last newline.
-pub fn describe_check(frame_count: Size, order: Order, findings: [Finding]) -> Text {
-  // It ends with a line for each jump and swing, in turn, and for no other step.
-  claim result.bytes
-    == check_summary(frame_count, order, findings).bytes
-      + findings.flat_map(found => line_for(found))
-
-  check_summary(frame_count, order, findings) + list_findings(findings)
+fn counts(steps: [Step]) -> Text {
+  jumps = steps.count(step => step.verdict is :jump)
+  "{jumps.with_noun("jump", "jumps")}, {swing_count(steps)}"
 }
 
-fn check_summary(frame_count: Size, order: Order, findings: [Finding]) -> Text {
-  "{title(frame_count, order)}\n{counts(findings)}"
+fn swing_count(steps: [Step]) -> Text {
+  steps.count(step => step.verdict is :swing(_)).with_noun("swing", "swings")
 }
 
-fn list_findings(findings: [Finding]) -> Text {
-  claim result.bytes == findings.flat_map(found => line_for(found))
+fn list(steps: [Step]) -> Text {
+  claim result.bytes == lines_for(steps)
 
   var text = ""
-  for found in findings {
-    match found.verdict {
+  for step in steps {
+    match step.verdict {
       :smooth => {}
-      :jump => text.add("\njump: frames {found.from} to {found.to}")
-      :swing(size) => text.add("\nswing: frames {found.from} to {found.to}, {size}°")
+      :jump => text.add("\njump: frames {step.from} to {step.to}")
+      :swing(size) => text.add("\nswing: frames {step.from} to {step.to}, {size}°")
     }
   }
 
   text
 }
 
-spec fn line_for(found: Finding) -> [u8] {
-  match found.verdict {
+// A report ends with a line for each jump and swing, in turn, and for no other step.
+spec fn lines_for(steps: [Step]) -> [u8] { steps.flat_map(step => line_for(step)) }
+
+spec fn line_for(step: Step) -> [u8] {
+  match step.verdict {
     :smooth => []
-    :jump => "\njump: frames {found.from} to {found.to}".bytes
-    :swing(size) => "\nswing: frames {found.from} to {found.to}, {size}°".bytes
+    :jump => "\njump: frames {step.from} to {step.to}".bytes
+    :swing(size) => "\nswing: frames {step.from} to {step.to}, {size}°".bytes
   }
-}
-
-// Returns the line that a repair's report begins with.
-pub fn describe_before(order: Order, findings: [Finding]) -> Text {
-  "before: axis order {order.name}, {counts(findings)}"
-}
-
-fn counts(findings: [Finding]) -> Text {
-  jumps = findings.count(found => found.verdict is :jump)
-  swings = findings.count(found => found.verdict is :swing(_))
-  "{jumps.with_noun("jump", "jumps")}, {swings.with_noun("swing", "swings")}"
 }

@@ -182,12 +182,7 @@ fn EdgeFrame.angles(self, tolerance: Degrees) -> Angles {
 // Returns the planner's move once it's rounded, unless that's outside the tolerance.
 fn usual_file(shot: Shot, order: Order, places: Places, limits: Limits) -> Text? {
   usual = planner.plan(shot, [order], limits).to_places(places)
-  _ = playback.verify(
-    usual.file_text(),
-    usual,
-    shot,
-    limits.tolerance,
-  ) catch Mismatch(:out_of_tolerance(_)) {
+  _ = playback.verify(usual.file_text(), usual, shot, limits) catch Mismatch(:out_of_tolerance(_)) {
     return none
   }
 
