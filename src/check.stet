@@ -1,16 +1,16 @@
 // Finds the jumps and swings in a move file.
 import ./angles { Order, half_turn, within_half_turn }
 import ./limits { SwingLimit }
+import ./measure
 import ./move { Key, Move, has_frames_of }
 import ./move_file { MoveFile }
 import ./old_module { OldMove }
-import ./playback
 import ./shot { Shot }
 import ./step { Step, Verdict, beyond, covers }
 
 // The step between these keys was measured against the limit, and the verdict is what that gave.
 spec fn was_measured(verdict: Verdict, start: Key, end: Key, limit: SwingLimit) -> Bool {
-  any playback.verdict_on(_, _, from, to, _, given) returned measured {
+  any measure.quick_verdict(_, _, from, to, _, given) returned measured {
     from == start and to == end and given == limit and verdict == measured
   }
 }
@@ -41,7 +41,7 @@ pub fn of_move(move: Move, shot: Shot, limit: SwingLimit) -> List<Step> {
 pub fn has_excess(move: Move, shot: Shot, limit: SwingLimit) -> Bool {
   claim if succeeds and not result {
     every at in 1..move.keys.size {
-      any playback.verdict_on(_, _, from, to, _, given) returned measured {
+      any measure.quick_verdict(_, _, from, to, _, given) returned measured {
         from == move.keys[at - 1]
           and to == move.keys[at]
           and given == limit
@@ -93,5 +93,5 @@ fn judge(
 
   (start, end) = (keys[at - 1], keys[at])
   if start.angles.longest_step_to(end.angles) > half_turn { return :jump }
-  playback.verdict_on(played, order, start, end, shot.motion_to(at), limit)
+  measure.quick_verdict(played, order, start, end, shot.motion_to(at), limit)
 }

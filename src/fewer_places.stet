@@ -2,6 +2,9 @@
 import ./angles { Degrees, Order, Places, all_places }
 import ./limits { Limits, Tolerance, rounding_allowance }
 import ./move { Move, has_frames_of, is_rounding_of }
+import ./old_module { OldMove }
+import ./orientation { degrees_between }
+import ./peak { blend_error }
 import ./planner
 import ./playback
 import ./shot { Shot }
@@ -17,18 +20,34 @@ pub fn plan(shot: Shot, permitted: [Order], limits: Limits, places: Places) -> M
 
   claim if succeeds {
     any planner.plan(_, _, given) returned planned {
-      is_rounding_of(result, planned)
-        and (given == limits or playback.is_within_tolerance returned false)
+      is_rounding_of(result, planned) and (given == limits or is_within_tolerance returned false)
     }
   }
 
   usual = planner.plan(shot, permitted, limits).to_places(places)
   last_digit = 10.pow(all_places - places)
   should_fit = places < all_places and limits.tolerance.units >= 2 * last_digit
-  if not should_fit or playback.is_within_tolerance(usual, shot, limits.tolerance) { return usual }
+  if not should_fit or is_within_tolerance(usual, shot, limits.tolerance) { return usual }
 
   narrower = Limits { ..limits, tolerance: leaving_room(limits.tolerance, last_digit) }
   planner.plan(shot, permitted, narrower).to_places(places)
+}
+
+// Returns true if `playback.verify` would find every frame within the tolerance. The old reader is
+// only asked if some frame is near that, or beyond it.
+fn is_within_tolerance(move: Move, shot: Shot, tolerance: Tolerance) -> Bool {
+  proved require has_frames_of(move, shot)
+
+  var worst = 0.0
+  for at, key in move.keys {
+    stored = key.angles.blend(key.angles, 0.0, move.order)
+    worst = max(worst, degrees_between(stored, shot.poses[at].orientation))
+  }
+
+  if worst + blend_error <= F64(tolerance) { return true }
+  played = OldMove.read(move.file_text())
+  _ = playback.play_frames(played, shot, tolerance) catch :out_of_tolerance(_) { return false }
+  true
 }
 
 // On a pole, rounding turns the camera by at most `last_digit` thousandths, about the axis that the

@@ -1,11 +1,10 @@
 // Plays a move file through the old reader, and compares what it shows with the shot.
 import ./angles { Degrees, Order }
 import ./limits { Limits, SwingLimit, Tolerance }
-import ./motion { Motion, Turn, sample_count, share_at }
+import ./measure { play_step }
 import ./move { Key, Move, has_frames_of }
 import ./old_module { OldKey, OldMove }
 import ./orientation { degrees_between }
-import ./peak { blend_error }
 import ./shot { Frame, Shot }
 import ./step { Step, Verdict, covers, is_verdict_on }
 
@@ -89,23 +88,6 @@ pub fn verify(text: Str, move: Move, shot: Shot, limits: Limits) -> Playback {
   play(played, move.order, move.keys, shot, limits)
 }
 
-// Returns true if `verify` would find every frame within the tolerance. The old reader is only
-// asked if some frame is near that, or beyond it.
-pub fn is_within_tolerance(move: Move, shot: Shot, tolerance: Tolerance) -> Bool {
-  proved require has_frames_of(move, shot)
-
-  var worst = 0.0
-  for at, key in move.keys {
-    stored = key.angles.blend(key.angles, 0.0, move.order)
-    worst = max(worst, degrees_between(stored, shot.poses[at].orientation))
-  }
-
-  if worst + blend_error <= F64(tolerance) { return true }
-  played = OldMove.read(move.file_text())
-  _ = play_frames(played, shot, tolerance) catch :out_of_tolerance(_) { return false }
-  true
-}
-
 fn keys_as_floats(move: Move) -> List<OldKey> {
   move.keys.map(key => {
     [x, y, z] = key.angles.columns(move.order)
@@ -114,7 +96,7 @@ fn keys_as_floats(move: Move) -> List<OldKey> {
 }
 
 // Returns the worst error on any frame, or fails if that's beyond the tolerance.
-fn play_frames(played: OldMove, shot: Shot, tolerance: Tolerance) -> Degrees {
+pub fn play_frames(played: OldMove, shot: Shot, tolerance: Tolerance) -> Degrees {
   claim if succeeds { showed_frames(played, shot, tolerance) }
 
   var worst = 0.0
@@ -174,68 +156,4 @@ spec fn were_played(
             and angles.rounded(gap) <= found.worst_deviation
         }
     }
-}
-
-// Returns how far the old reader strays from one turn.
-fn play_step(played: OldMove, order: Order, start: Key, end: Key, intended: Turn) -> F64 {
-  times = times_to_play(order, start, end, intended)
-  motion.widest_gap(
-    times.map(time => intended.at(share_of(time, start, end))),
-    played.orientations_at(times),
-  )
-}
-
-// The old reader is asked for the peak, and also for each eighth, which would show it if the reader
-// didn't blend as the search expects. The eighths include both ends.
-fn times_to_play(order: Order, start: Key, end: Key, intended: Turn) -> List<F64> {
-  var shares = List.filled_by(sample_count, share_at)
-  if peak.above_ends(start.angles, end.angles, order, intended) is some(share) {
-    shares.push(share)
-  }
-
-  shares.map(share => F64(start.frame) + F64(end.frame - start.frame) * share)
-}
-
-// Beside a large frame number a time gets rounded, so its share is worked out again.
-fn share_of(time: F64, start: Key, end: Key) -> F64 {
-  (time - F64(start.frame)) / F64(end.frame - start.frame)
-}
-
-// Returns the verdict that `verify` would give a step. Python takes most of a run's time, so the
-// old reader is only asked where it could change the last digit.
-pub fn verdict_on(
-  played: OldMove,
-  order: Order,
-  start: Key,
-  end: Key,
-  intended: Motion,
-  limit: SwingLimit,
-) -> Verdict {
-  claim result is not :jump
-  claim if result is :swing(size) {
-    size > limit or intended.is_reversed_by(start.angles, end.angles, order)
-  }
-
-  // What this search can miss is too little to round to more than the limit.
-  may_stray =
-    intended.turns.all(turn => peak.exceeds(start.angles, end.angles, order, turn, F64(limit)))
-  is_reversed = intended.is_reversed_by(start.angles, end.angles, order)
-  if not may_stray and not is_reversed { return :smooth }
-
-  estimate = intended.deviation_by(turn => estimate_step(order, start, end, turn))
-  var size = angles.rounded(estimate - blend_error)
-  if size != angles.rounded(estimate + blend_error) {
-    size = angles.rounded(intended.deviation_by(turn => play_step(played, order, start, end, turn)))
-  }
-
-  Verdict.of(size, is_reversed, limit)
-}
-
-// Returns what `play_step` would, to within `blend_error`.
-fn estimate_step(order: Order, start: Key, end: Key, intended: Turn) -> F64 {
-  shares = times_to_play(order, start, end, intended).map(time => share_of(time, start, end))
-  motion.widest_gap(
-    shares.map(share => intended.at(share)),
-    shares.map(share => start.angles.blend(end.angles, share, order)),
-  )
 }
