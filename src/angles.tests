@@ -27,9 +27,3 @@ test "a turn about one axis lands in that axis's column" {
   expected[axis] = 30
   expect Angles.of(Quat { parts }, order).columns(order) == expected
 }
-
-test "unwrapping takes the short way, and leaves exactly half a turn alone" {
-  previous = Angles { first: 179, middle: -900, last: 0 }
-  expect Angles { first: -179, middle: 170, last: -180 }.unwrapped(previous)
-    == Angles { first: 181, middle: -910, last: -180 }
-}

@@ -1,6 +1,8 @@
 // The angles that could be stored for each frame, leaving whole turns aside.
-import ./angles { Angles, Degrees, Order, half_turn, quarter_turn }
-import ./limits { Tolerance, rounding_allowance }
+import ./angles { Angles, Degrees, half_turn, quarter_turn }
+import ./limits { Tolerance }
+import ./order { Order }
+import ./pole { can_reach_pole, first_facing, on_pole }
 import ./shot { Shot }
 
 pub fn for_each_frame(shot: Shot, order: Order, tolerance: Tolerance) -> List<List<Angles>> {
@@ -11,7 +13,7 @@ pub fn for_each_frame(shot: Shot, order: Order, tolerance: Tolerance) -> List<Li
   for run in locked_runs(usual, tolerance) {
     for at in run.start..run.end {
       for first in first_angles_to_try(usual, run, at, order) {
-        choices[at].push_unique(usual[at].on_pole(first, order))
+        choices[at].push_unique(on_pole(usual[at], first, order))
       }
     }
   }
@@ -21,10 +23,6 @@ pub fn for_each_frame(shot: Shot, order: Order, tolerance: Tolerance) -> List<Li
   for at in 1..choices.size { choices[at] += choices[at].map(angles => angles.flipped()) }
 
   choices
-}
-
-pub fn can_reach_pole(usual: Angles, tolerance: Tolerance) -> Bool {
-  usual.distance_to_pole() + rounding_allowance <= tolerance
 }
 
 // The frames from `start` up to `end` can all be moved onto a pole, within the tolerance.
@@ -66,9 +64,9 @@ data Way { first: Degrees, tilt: Degrees }
 // straight.
 fn way_to(usual: [Angles], at: Size, beside: Int, order: Order) -> Way? {
   neighbor = try usual.get(beside)
-  tilt = (usual[at].on_pole(0, order).middle - neighbor.middle).abs()
+  tilt = (on_pole(usual[at], 0, order).middle - neighbor.middle).abs()
   if tilt == 0 { return none }
-  Way { first: usual[at].first_facing(neighbor, order), tilt }
+  Way { first: first_facing(usual[at], neighbor, order), tilt }
 }
 
 fn ramp(usual: [Angles], run: LockedRun, at: Size, order: Order) -> Degrees {

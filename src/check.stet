@@ -1,12 +1,14 @@
 // Finds the jumps and swings in a move file.
-import ./angles { Order, half_turn, within_half_turn }
+import ./angles { half_turn }
 import ./limits { SwingLimit }
 import ./measure
 import ./move { Key, Move, has_frames_of }
 import ./move_file { MoveFile }
 import ./old_module { OldMove }
+import ./order { Order }
 import ./shot { Shot }
 import ./step { Step, Verdict, beyond, covers }
+import ./unwrapping { within_half_turn }
 
 // The step between these keys was measured against the limit, and the verdict is what that gave.
 spec fn was_measured(verdict: Verdict, start: Key, end: Key, limit: SwingLimit) -> Bool {

@@ -6,12 +6,13 @@
 import cli
 import io
 import system
-import ./angles { Order, Places, all_places }
 import ./check
 import ./fewer_places
 import ./limits { Limits, SwingLimit, Tolerance, default_swing_limit, default_tolerance }
 import ./move { Move, has_frames_of, is_rounding_of, never_jumps }
 import ./move_file { MoveFile }
+import ./order { Order }
+import ./places { Places, all_places }
 import ./planner
 import ./playback { Mismatch }
 import ./repair

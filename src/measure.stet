@@ -1,10 +1,11 @@
 // Measures how far the old reader strays on one step. A move that's about to be saved is played in
 // full. Checking gets the same figures sooner, from estimates.
-import ./angles { Order }
+import ./angles
 import ./limits { SwingLimit }
 import ./motion { Motion, Turn, sample_count, share_at }
 import ./move { Key }
 import ./old_module { OldMove }
+import ./order { Order }
 import ./peak { blend_error }
 import ./step { Verdict }
 

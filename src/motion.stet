@@ -3,7 +3,8 @@
 import math { tau }
 import vectors { Vec3 }
 import extra/space { Quat }
-import ./angles { Angles, Degrees, Order }
+import ./angles { Angles, Degrees }
+import ./order { Order }
 import ./orientation { Orientation, agree_in_sign, degrees_between }
 
 // A step from one frame to the next is sampled at both ends, and at each eighth between them.

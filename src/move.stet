@@ -1,8 +1,11 @@
 // A move is the command's output: one axis order, and three angles for each frame.
-import ./angles {
-  Angles, Order, Places, all_places, differ_by_whole_turns, is_rounding, text_of, within_half_turn,
+import ./angles { Angles }
+import ./order { Order }
+import ./places {
+  Places, all_places, fit, is_rounding, rounding_never_jumps, text_of, to_places, written,
 }
 import ./shot { Frame, Shot }
+import ./unwrapping { differ_by_whole_turns, unwrapped, within_half_turn }
 
 pub data Key { frame: Frame, angles: Angles }
 
@@ -15,7 +18,7 @@ pub type Move {
   claim every at in 1..@keys.size { within_half_turn(@keys[at].angles, @keys[at - 1].angles) }
 
   // The angles that are measured are the ones that are written.
-  claim every key in @keys { angles.fit(key.angles, @places) }
+  claim every key in @keys { fit(key.angles, @places) }
 
 // The move has the shot's frames, in the same order, and no others.
 pub spec fn has_frames_of(move: Move, shot: Shot) -> Bool {
@@ -46,7 +49,7 @@ pub fn Move.new(shot: Shot, order: Order, chosen: [Angles]) -> Move {
   var keys = List<Key>()
   for at, pose in shot.poses {
     stored = if keys.last() is some(previous) {
-      chosen[at].unwrapped(previous.angles)
+      unwrapped(chosen[at], previous.angles)
     } else {
       chosen[at]
     }
@@ -74,11 +77,11 @@ pub fn Move.to_places(self, places: Places) -> Move {
 
   var keys = List<Key>()
   for key in @keys {
-    keys.push(Key { frame: key.frame, angles: key.angles.to_places(places, keys.last()?.angles) })
+    keys.push(Key { frame: key.frame, angles: to_places(key.angles, places, keys.last()?.angles) })
   }
 
   prove every at in 1..keys.size { within_half_turn(keys[at].angles, keys[at - 1].angles) } by {
-    angles.rounding_never_jumps(
+    rounding_never_jumps(
       @keys[at - 1].angles,
       @keys[at].angles,
       keys[at - 1].angles,
@@ -108,8 +111,8 @@ pub fn Move.file_text(self) -> Text {
 }
 
 spec fn line_of(key: Key, order: Order, places: Places) -> [u8] {
-  x = angles.written(key.angles.about('x', order), places)
-  y = angles.written(key.angles.about('y', order), places)
-  z = angles.written(key.angles.about('z', order), places)
+  x = written(key.angles.about('x', order), places)
+  y = written(key.angles.about('y', order), places)
+  z = written(key.angles.about('z', order), places)
   "{key.frame} ".bytes + x + [' '] + y + [' '] + z + ['\n']
 }

@@ -1,7 +1,8 @@
 // A move file that already exists, as the old reader sees it. Unlike a Move, it may jump.
-import ./angles { Angles, Degrees, Order }
+import ./angles { Angles, Degrees }
 import ./move { Key }
 import ./old_module { OldKey, OldMove }
+import ./order { Order }
 import ./playback
 import ./shot { Frame, Pose, Shot, max_frame }
 

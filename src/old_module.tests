@@ -1,5 +1,6 @@
-import ./angles { Angles, Degrees, Order }
+import ./angles { Angles, Degrees }
 import ./move { Move }
+import ./order { Order }
 import ./orientation { degrees_between }
 import ./samples { old_writers_file, shot_of, xyz }
 

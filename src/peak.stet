@@ -1,6 +1,7 @@
 // Finds where a straight blend of angles strays farthest from an even turn.
-import ./angles { Angles, Degrees, Order }
+import ./angles { Angles, Degrees }
 import ./motion { Turn }
+import ./order { Order }
 import ./orientation { degrees_between }
 
 // How many degrees short of the true peak the search may stop. Rounding a deviation adds up to

@@ -1,11 +1,13 @@
 // Chooses the axis order and the angles that the old reader will play back most faithfully.
-import ./angles { Angles, Degrees, Order }
+import ./angles { Angles, Degrees }
 import ./candidates
 import ./limits { Limits, SwingLimit }
 import ./motion { Motion, sample_count, share_at }
 import ./move { Move, has_frames_of }
+import ./order { Order }
 import ./peak
 import ./shot { Shot }
+import ./unwrapping { unwrappings }
 
 // Deviations count in steps of this size, so that rounding noise seldom decides between two moves.
 const deviation_grain: Degrees = 0.01
@@ -109,7 +111,7 @@ fn cheapest_arrival(
 ) -> Arrival {
   var ways = List<(Arrival, Look)>()
   for from, start in previous {
-    for end in candidate.unwrappings(start.angles) {
+    for end in unwrappings(candidate, start.angles) {
       cost = start.cost.plus(cost_of_step(start.angles, end, :angles_only))
       ways.push((Arrival { cost, angles: end, from }, :angles_only))
     }

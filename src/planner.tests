@@ -3,8 +3,10 @@ import ./limits { Tolerance, default_tolerance }
 import ./old_module { OldMove }
 import ./orientation { Orientation }
 import ./playback { Playback }
+import ./pole { on_pole }
 import ./samples { about_x, about_y, about_z, old_writers_file, shot_of, xyz }
 import ./step { all_smooth }
+import ./unwrapping { unwrapped }
 
 // Plans a move, and has the old reader check it and play it.
 fn play(shot: Shot, permitted: [Order], limits: Limits = Limits {}) -> Playback {
@@ -66,7 +68,7 @@ fn total_cost(shot: Shot, chosen: [Angles], order: Order) -> Cost {
   var total = Cost {}
   for at in 1..chosen.size {
     intended = Motion.between(shot.poses[at - 1].orientation, shot.poses[at].orientation)
-    ends = chosen[at].unwrappings(chosen[at - 1])
+    ends = unwrappings(chosen[at], chosen[at - 1])
     costs = ends.map(end => step_cost(chosen[at - 1], end, intended, order, Limits {}))
     total = total.plus(costs.min() else panic("there's always a way to unwrap"))
   }
@@ -166,7 +168,7 @@ fn worst_deviation(shot: Shot, stored: [Angles], order: Order) -> Degrees {
   var worst: Degrees = 0
   for at in 1..stored.size {
     intended = Motion.between(shot.poses[at - 1].orientation, shot.poses[at].orientation)
-    end = stored[at].unwrapped(stored[at - 1])
+    end = unwrapped(stored[at], stored[at - 1])
     seen = List.filled_by(9, eighth => stored[at - 1].blend(end, F64(eighth) / 8.0, order))
     worst = max(worst, angles.rounded(intended.deviation(seen)))
   }
@@ -188,7 +190,7 @@ test "a frame on the pole doesn't swing if some first angle is well within the l
 
   var least: Degrees = 180
   for first in -180..180 {
-    stored[at] = stored[at].on_pole(Degrees(first), order)
+    stored[at] = on_pole(stored[at], Degrees(first), order)
     least = min(least, worst_deviation(shot, stored, order))
   }
 
@@ -211,7 +213,7 @@ fn plain_route(shot: Shot, order: Order, limits: Limits) -> Route {
   var routes = choices[0].map(start => Route { order, cost: Cost {}, angles: [start] })
   for at in 1..choices.size {
     routes = choices[at].map(candidate => {
-      longer = routes.flat_map(route => candidate.unwrappings(route.angles[at - 1]).map(end => {
+      longer = routes.flat_map(route => unwrappings(candidate, route.angles[at - 1]).map(end => {
         cost = plain_cost(route.angles[at - 1], end, shot.motion_to(at), order, limits)
         Route { order, cost: route.cost.plus(cost), angles: route.angles + [end] }
       }))

@@ -1,9 +1,10 @@
 // Plays a move file through the old reader, and compares what it shows with the shot.
-import ./angles { Degrees, Order }
+import ./angles { Degrees }
 import ./limits { Limits, SwingLimit, Tolerance }
 import ./measure { play_step }
 import ./move { Key, Move, has_frames_of }
 import ./old_module { OldKey, OldMove }
+import ./order { Order }
 import ./orientation { degrees_between }
 import ./shot { Frame, Shot }
 import ./step { Step, Verdict, covers, is_verdict_on }

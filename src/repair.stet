@@ -1,13 +1,15 @@
 // Chooses the move to write in place of a move file that already exists.
-import ./angles { Degrees, Order, half_turn, within_half_turn }
-import ./candidates
+import ./angles { Degrees, half_turn }
 import ./check
 import ./limits { Limits, SwingLimit }
 import ./move { Key, Move, has_frames_of }
 import ./move_file { MoveFile, max_angle }
+import ./order { Order }
 import ./planner
+import ./pole { can_reach_pole }
 import ./shot { Frame, Shot }
 import ./step { Step, all_smooth, covers, total_beyond, total_excess }
+import ./unwrapping { unwrapped, within_half_turn }
 
 // `before` is what checking the file found, and `shot` is what the move has to follow.
 pub data Repair { before: List<Step>, shot: Shot, move: Move }
@@ -159,12 +161,10 @@ fn plan(file: MoveFile, intended: Shot, permitted: [Order], limits: Limits) -> M
 
   planned = planner.plan(intended, permitted, limits)
   (usual, own) = (planned.keys[0].angles, file.keys[0].angles)
-  if planned.order != file.order or candidates.can_reach_pole(usual, limits.tolerance) {
-    return planned
-  }
+  if planned.order != file.order or can_reach_pole(usual, limits.tolerance) { return planned }
 
   // Off the pole, the file's angles are the usual ones or their flip, give or take whole turns.
-  is_flipped = own.unwrapped(usual).middle != usual.middle
+  is_flipped = unwrapped(own, usual).middle != usual.middle
   followed = planned.keys.map(key => {
     if is_flipped {
       key.angles.flipped().shifted(usual.flipped(), own)

@@ -1,7 +1,7 @@
 // What the command prints about a move that it has written, or a file that it has checked.
-import ./angles { Order }
 import ./limits { Limits }
 import ./move { Move }
+import ./order { Order }
 import ./playback { Playback }
 import ./step { Step }
 

@@ -1,8 +1,9 @@
 // What's found between two neighboring frames, of a move that's written or a file that's checked.
-import ./angles { Degrees, within_half_turn }
+import ./angles { Degrees }
 import ./limits { SwingLimit }
 import ./move { Key }
 import ./shot { Frame }
+import ./unwrapping { within_half_turn }
 
 // Only a file that already exists can jump, and a jump isn't measured. A swing holds how far the
 // old reader strays from the intended motion.

@@ -1,8 +1,10 @@
 // Writing a move with --places.
 import server/scenarios { CommandResult, read_file, run_command }
-import ../angles { Angles, Degrees, Order, Places }
+import ../angles { Angles, Degrees }
 import ../limits { Limits }
 import ../main { csv_through, csv_with, expect_lines, reported, run_on, with_tool }
+import ../order { Order }
+import ../places { Places }
 import ../planner
 import ../playback { Mismatch }
 import ../shot { Shot }

@@ -1,9 +1,10 @@
 // Repairing a move file.
 import server/scenarios { CommandResult, read_file, run_command }
-import ../angles { Degrees, Order }
+import ../angles { Degrees }
 import ../limits { Limits, default_swing_limit }
 import ../main { expect_lines, move_with, reported, run_on, with_tool }
 import ../old_module { OldMove }
+import ../order { Order }
 import ../orientation { degrees_between }
 
 test "a file with nothing to repair is copied" with scenarios {

@@ -1,9 +1,10 @@
 // Writing a move from a CSV shot.
 import server/scenarios { CommandResult, read_file, run_command }
-import ../angles { Angles, Order }
+import ../angles { Angles }
 import ../limits { Limits }
 import ../main { csv_row, csv_through, csv_with, expect_lines, reported, run_on, with_tool }
 import ../old_module { OldMove }
+import ../order { Order }
 import ../samples { xyz }
 
 const pan_move = "camera-move 1\norder xyz\n1 0.000 0.000 179.000\n2 0.000 0.000 181.000\n"
