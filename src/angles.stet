@@ -88,6 +88,16 @@ pub fn Angles.longest_step_to(self, end: Angles) -> Degrees {
   max((end.first - @first).abs(), max((end.middle - @middle).abs(), (end.last - @last).abs()))
 }
 
+// Returns which way these angles point the camera.
+pub fn Angles.orientation(self, order: Order) -> Orientation {
+  Quat.from_euler(
+    order.about_moving_axes,
+    F64(@last).to_radians(),
+    F64(@middle).to_radians(),
+    F64(@first).to_radians(),
+  )
+}
+
 // Returns the orientation at `share` of the way along a straight line from these angles to `end`.
 pub fn Angles.blend(self, end: Angles, share: F64, order: Order) -> Orientation {
   Quat.from_euler(

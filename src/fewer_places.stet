@@ -42,7 +42,7 @@ fn is_within_tolerance(move: Move, shot: Shot, tolerance: Tolerance) -> Bool {
 
   var worst = 0.0
   for at, key in move.keys {
-    stored = key.angles.blend(key.angles, 0.0, move.order)
+    stored = key.angles.orientation(move.order)
     worst = max(worst, degrees_between(stored, shot.poses[at].orientation))
   }
 

@@ -69,8 +69,7 @@ pub fn csv_row(frame: Int, pointing: Orientation) -> Text {
 
 // Returns the shot that these angles point along, with its frames numbered from 1.
 pub fn csv_through(stored: [Angles], order: Order) -> Text {
-  rows =
-    List.filled_by(stored.size, at => csv_row(at + 1, stored[at].blend(stored[at], 0.0, order)))
+  rows = List.filled_by(stored.size, at => csv_row(at + 1, stored[at].orientation(order)))
   csv_with(rows.join(""))
 }
 

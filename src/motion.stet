@@ -35,8 +35,8 @@ pub fn Turn.velocity(self) -> Vec3<F64> { @start.rotate(@vector) }
 
 // Returns true if blending these angles goes the same way round. Otherwise it strays by 180°.
 fn Turn.is_followed_by(self, start: Angles, end: Angles, order: Order) -> Bool {
-  agree_in_sign(start.blend(end, 0.0, order), @eighths[0])
-    == agree_in_sign(start.blend(end, 1.0, order), @eighths[sample_count - 1])
+  agree_in_sign(start.orientation(order), @eighths[0])
+    == agree_in_sign(end.orientation(order), @eighths[sample_count - 1])
 }
 
 // There's one turn, or two if either way round will do.

@@ -14,7 +14,7 @@ fn AnyStep.ends(self) -> (Angles, Angles) {
 }
 
 fn turns_between(start: Angles, end: Angles, order: Order) -> List<Turn> {
-  Motion.between(start.blend(end, 0.0, order), start.blend(end, 1.0, order)).turns
+  Motion.between(start.orientation(order), end.orientation(order)).turns
 }
 
 // The search with only the rough pace to go by.
@@ -111,8 +111,7 @@ test "no gap is above its ceiling beside gimbal lock, with the frames a little o
   [a, b] = errors.map(([x, y, z]) => xyz(F64(x) * 0.001, F64(y) * 0.001, F64(z) * 0.001))
     else panic("there are two ends")
   order = step.order
-  shot =
-    Motion.between(start.blend(end, 0.0, order).times(a), start.blend(end, 1.0, order).times(b))
+  shot = Motion.between(start.orientation(order).times(a), end.orientation(order).times(b))
   for turn in shot.turns {
     samples = List.filled_by(65, at => sample_at(F64(at) / 64.0, start, end, order, turn))
     for width in [2, 8, 64] {

@@ -160,7 +160,7 @@ fn BesidePole.angles(self, is_upper: Bool) -> Angles {
 }
 
 fn shot_through(stored: [Angles], order: Order) -> Shot {
-  shot_of(stored.map(key => key.blend(key, 0.0, order)))
+  shot_of(stored.map(key => key.orientation(order)))
 }
 
 // Returns how far a move with these angles strays at its worst.
