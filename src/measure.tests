@@ -3,15 +3,21 @@ import ./limits { Limits }
 import ./move { Move }
 import ./move_file { MoveFile }
 import ./playback
+import ./samples { Stride }
 import ./shot { Frame }
 
-type Stride = Degrees where -180 <= it <= 180
-type Turns = Int where -2_777_776 <= it <= 2_777_776  // That reaches almost 10^9 degrees.
+type WholeTurns = Int where -2_777_776 <= it <= 2_777_776  // That reaches almost 10^9 degrees.
 
 // A step that doesn't jump, with its frames and its angles anywhere within a file's limits.
-data AnyStep { order: Order, end: Frame, length: u8, start: [(Turns, Stride); 3], by: [Stride; 3] }
+data AnyFileStep {
+  order: Order,
+  end: Frame,
+  length: u8,
+  start: [(WholeTurns, Stride); 3],
+  by: [Stride; 3],
+}
 
-fn AnyStep.file(self) -> MoveFile {
+fn AnyFileStep.file(self) -> MoveFile {
   [x, y, z] =
     @start.map(((turns, rest)) => Degrees(turns * 360) + rest) else panic("there are three")
   from = if @end > 0 { @end - 1 - @length } else { @end }
@@ -19,29 +25,31 @@ fn AnyStep.file(self) -> MoveFile {
   MoveFile.read("camera-move 1\norder {@order.name}\n{lines}")
 }
 
-fn MoveFile.motion(self) -> Motion {
-  Motion.between(@shot.poses[0].orientation, @shot.poses[1].orientation)
-}
-
 fn expect_swing_as_reported(file: MoveFile, other_limit: SwingLimit) {
   own = Move.new(file.shot, file.order, file.keys.map(key => key.angles))
   reported = playback.verify(own.file_text(), own, file.shot, Limits {}).worst_deviation
   near = [reported - 0.001, reported].filter_map(limit => SwingLimit.of(limit))
   for limit in near + [0, other_limit] {
-    verdict =
-      quick_verdict(file.played, file.order, file.keys[0], file.keys[1], file.motion(), limit)
+    verdict = quick_verdict(
+      file.played,
+      file.order,
+      file.keys[0],
+      file.keys[1],
+      file.shot.motion_to(1),
+      limit,
+    )
     expect verdict == if reported > limit { Verdict.swing(reported) } else { :smooth }
   }
 }
 
-test "a swing's size is exactly what playing it gives" (step: AnyStep, limit: SwingLimit) {
+test "a swing's size is exactly what playing it gives" (step: AnyFileStep, limit: SwingLimit) {
   expect_swing_as_reported(step.file(), limit)
 }
 
-test "an estimate is well within its allowance of what the old reader shows" (step: AnyStep) {
+test "an estimate is well within its allowance of what the old reader shows" (step: AnyFileStep) {
   file = step.file()
   (start, end) = (file.keys[0], file.keys[1])
-  for turn in file.motion().turns {
+  for turn in file.shot.motion_to(1).turns {
     shown = play_step(file.played, file.order, start, end, turn)
     expect (estimate_step(file.order, start, end, turn) - shown).abs() < blend_error / 4.0
   }

@@ -1,17 +1,6 @@
 import ./angles { Degrees }
 import ./motion { Motion }
-import ./samples { xyz }
-
-type Stride = Degrees where -180 <= it <= 180
-
-// A step of any size that a move may have, from anywhere.
-data AnyStep { order: Order, start: [Stride; 3], strides: [Stride; 3] }
-
-fn AnyStep.ends(self) -> (Angles, Angles) {
-  [first, middle, last] = @start
-  [a, b, c] = @strides
-  (Angles { first, middle, last }, Angles { first: first + a, middle: middle + b, last: last + c })
-}
+import ./samples { AnyStep, xyz }
 
 fn turns_between(start: Angles, end: Angles, order: Order) -> List<Turn> {
   Motion.between(start.orientation(order), end.orientation(order)).turns

@@ -67,7 +67,7 @@ test "the cheapest route is found, as trying every one shows" (frames: [[i8; 3];
 fn total_cost(shot: Shot, chosen: [Angles], order: Order) -> Cost {
   var total = Cost {}
   for at in 1..chosen.size {
-    intended = Motion.between(shot.poses[at - 1].orientation, shot.poses[at].orientation)
+    intended = shot.motion_to(at)
     ends = unwrappings(chosen[at], chosen[at - 1])
     costs = ends.map(end => step_cost(chosen[at - 1], end, intended, order, Limits {}))
     total = total.plus(costs.min() else panic("there's always a way to unwrap"))
@@ -167,7 +167,7 @@ fn shot_through(stored: [Angles], order: Order) -> Shot {
 fn worst_deviation(shot: Shot, stored: [Angles], order: Order) -> Degrees {
   var worst: Degrees = 0
   for at in 1..stored.size {
-    intended = Motion.between(shot.poses[at - 1].orientation, shot.poses[at].orientation)
+    intended = shot.motion_to(at)
     end = unwrapped(stored[at], stored[at - 1])
     seen = List.filled_by(9, eighth => stored[at - 1].blend(end, F64(eighth) / 8.0, order))
     worst = max(worst, angles.rounded(intended.deviation(seen)))
@@ -332,7 +332,7 @@ test "the planner counts a step as a swing exactly when the report would" (
   stepped = Move.new(shot, order, [from, to])
   reported = playback.verify(stepped.file_text(), stepped, shot, Limits {}).worst_deviation
 
-  intended = Motion.between(shot.poses[0].orientation, shot.poses[1].orientation)
+  intended = shot.motion_to(1)
   for swing in [reported - 0.001, reported].filter_map(limit => SwingLimit.of(limit)) {
     cost = step_cost(from, to, intended, order, Limits { swing })
     expect (cost.excess > 0) == (reported > swing)
@@ -351,7 +351,7 @@ fn excess_at_eighths(move: Move, shot: Shot) -> Degrees {
   var excess: Degrees = 0
   for at in 1..shot.poses.size {
     seen = played.orientations_at(List.filled_by(9, eighth => F64(at) + F64(eighth) / 8.0))
-    intended = Motion.between(shot.poses[at - 1].orientation, shot.poses[at].orientation)
+    intended = shot.motion_to(at)
     excess += max(angles.rounded(intended.deviation(seen)) - 0.1, 0)
   }
 

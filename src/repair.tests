@@ -92,16 +92,17 @@ test "a half turn that was a jump or a swing may go either way" {
   expect of_file(file, [:yxz], Limits {}).shot.motion_to(1).turns.size == 2
 }
 
-// Strides in multiples of 15° often land on a pole or reach half a turn, and now and then jump.
-type Stride = Int where -13 <= it <= 13
-data AnyFile { order: Order, start: [i8; 3], steps: List<[(Stride, i8); 3]> }
+// An angle moves by this many notches of 15°. So it often lands on a pole or reaches half a turn,
+// and now and then jumps.
+type Notches = Int where -13 <= it <= 13
+data AnyFile { order: Order, start: [i8; 3], steps: List<[(Notches, i8); 3]> }
 
 fn AnyFile.read(self) -> MoveFile {
   var columns = @start.map(angle => Degrees(Int(angle) * 15))
   var lines = "0 {columns[0]} {columns[1]} {columns[2]}\n"
   for at, step in @steps {
-    for axis, (stride, nudge) in step {
-      columns[axis] += Degrees(stride * 15) + Degrees.units(nudge)
+    for axis, (notches, nudge) in step {
+      columns[axis] += Degrees(notches * 15) + Degrees.units(nudge)
     }
 
     lines.add("{at + 1} {columns[0]} {columns[1]} {columns[2]}\n")
@@ -143,7 +144,10 @@ fn slow_restart(planned: Move, file: MoveFile, limits: Limits) -> Move {
   Move.new(file.shot, file.order, stored)
 }
 
-// The rules as the tickets word them, with every move played through the old reader.
+// A repair with no shortcuts, which plays every move through the old reader. It keeps the file's
+// order if that's permitted and the move planned in it stays within the swing limit. A file with no
+// jumps, in a permitted order, is only changed to a move that strays strictly less beyond the
+// limit.
 fn slow_repair(file: MoveFile, permitted: [Order], limits: Limits) -> Move {
   var planned = planner.plan(intended_by(file, limits), [file.order], limits)
   if not permitted.has(file.order) or reported_excess(planned, file, limits) > 0 {
@@ -194,11 +198,11 @@ test "a repair starts as planned if its first frame could be moved onto the pole
 }
 
 // Far enough from 10^9° that none of these files can reach it.
-type Turns = Int where -2_777_000 <= it <= 2_777_000
+type TurnsWithRoom = Int where -2_777_000 <= it <= 2_777_000
 
 test "a repair in the file's order starts from the file's angles, and moves as planned" (
   any_file: AnyFile,
-  whole_turns: [Turns; 3],
+  whole_turns: [TurnsWithRoom; 3],
   nudge: i8,
   limits: Limits,
 ) {

@@ -1,6 +1,8 @@
 // Shots for the other modules' tests.
 import extra/space { Quat }
+import ./angles { Angles, Degrees }
 import ./old_module { OldModule, OldPose }
+import ./order { Order }
 import ./orientation { Orientation }
 import ./shot { Pose, Shot }
 
@@ -33,4 +35,16 @@ pub fn old_writers_file(shot: Shot, order: Str) -> Text {
   })
 
   OldModule.write(poses, order)
+}
+
+// How far an angle can go on one step, without a jump.
+pub type Stride = Degrees where -180 <= it <= 180
+
+// A step of any size that a move may have, from anywhere.
+pub data AnyStep { order: Order, start: [Stride; 3], strides: [Stride; 3] }
+
+pub fn AnyStep.ends(self) -> (Angles, Angles) {
+  [first, middle, last] = @start
+  [a, b, c] = @strides
+  (Angles { first, middle, last }, Angles { first: first + a, middle: middle + b, last: last + c })
 }
