@@ -1,5 +1,4 @@
 // The three rounded angles that a move file stores for a frame, and what they mean.
-import vectors { Vec3 }
 import extra/space { Quat }
 import ./order { Order }
 import ./orientation { Orientation }
@@ -78,11 +77,6 @@ pub fn Angles.shifted(self, from: Angles, to: Angles) -> Angles {
   }
 }
 
-// Returns how far the three angles have to go to reach `end`, added up.
-pub fn Angles.distance_to(self, end: Angles) -> Degrees {
-  (end.first - @first).abs() + (end.middle - @middle).abs() + (end.last - @last).abs()
-}
-
 // Returns the farthest that any one angle has to go to reach `end`.
 pub fn Angles.longest_step_to(self, end: Angles) -> Degrees {
   max((end.first - @first).abs(), max((end.middle - @middle).abs(), (end.last - @last).abs()))
@@ -108,33 +102,7 @@ pub fn Angles.blend(self, end: Angles, share: F64, order: Order) -> Orientation 
   )
 }
 
-// Returns how fast that blend is turning, in radians a step about the world's axes.
-pub fn Angles.velocity(self, end: Angles, share: F64, order: Order) -> Vec3<F64> {
-  (first, middle, last) = (axis_of(order.name[0]), axis_of(order.name[1]), axis_of(order.name[2]))
-  last_turn = Quat.from_rotation_vector(last.scale(radians_along(@last, end.last, share)))
-  @blend(end, share, order).rotate(first).scale(F64(end.first - @first).to_radians())
-    + last_turn.rotate(middle).scale(F64(end.middle - @middle).to_radians())
-    + last.scale(F64(end.last - @last).to_radians())
-}
-
-fn axis_of(letter: u8) -> Vec3<F64> {
-  match letter {
-    'x' => Vec3 { x: 1.0, y: 0.0, z: 0.0 }
-    'y' => Vec3 { x: 0.0, y: 1.0, z: 0.0 }
-    else => Vec3 { x: 0.0, y: 0.0, z: 1.0 }
-  }
-}
-
-// Returns the most that the velocity can change in a step, as each axis is carried round by the
-// later turns. On a pole, the last turn leaves the first axis where it is.
-pub fn Angles.acceleration(self, end: Angles) -> F64 {
-  first = F64(end.first - @first).to_radians().abs()
-  middle = F64(end.middle - @middle).to_radians().abs()
-  last = F64(end.last - @last).to_radians().abs()
-  off_pole = min(radians_along(@middle, end.middle, 0.5).cos().abs() + middle / 2.0, 1.0)
-  middle * (first + last) + first * last * off_pole
-}
-
-fn radians_along(start: Degrees, end: Degrees, share: F64) -> F64 {
+// Returns one angle at `share` of the way along that line.
+pub fn radians_along(start: Degrees, end: Degrees, share: F64) -> F64 {
   (F64(start) + F64(end - start) * share).to_radians()
 }

@@ -3,6 +3,7 @@ import ./angles { Angles, Degrees }
 import ./motion { Turn }
 import ./order { Order }
 import ./orientation { degrees_between }
+import ./pace { Pace }
 
 // How many degrees short of the true peak the search may stop. Rounding a deviation adds up to
 // 0.0005°, so together they stay under the report's last digit.
@@ -92,28 +93,6 @@ fn sample_at(share: F64, start: Angles, end: Angles, order: Order, intended: Tur
 
 fn wider(a: Sample, b: Sample) -> Sample {
   if b.gap > a.gap { b } else { a }
-}
-
-// The gap is the size of a quaternion, which takes the intended turn to the blend. Over a step, the
-// gap changes by at most `speed` degrees, and the quaternion's second derivative is at most `bend`.
-data Pace { speed: F64, bend: F64 }
-
-// The quaternion is a product of four even turns: the three angles and the intended turn. If they
-// cover r radians in all, its second derivative is at most (r / 2)².
-fn Pace.rough(start: Angles, end: Angles, intended: Turn) -> Pace {
-  speed = F64(start.distance_to(end)) + intended.degrees()
-  Pace { speed, bend: (speed.to_radians() / 2.0).powi(2) }
-}
-
-// Those turns nearly cancel if the blend follows the intended one, however far two angles spin
-// beside a pole. If the intended velocity is w, and the blend's is w + d, the quaternion's second
-// derivative is as large as d' / 2 + d² / 4 + d × w / 2.
-fn Pace.close(start: Angles, end: Angles, order: Order, intended: Turn) -> Pace {
-  rough = Pace.rough(start, end, intended)
-  (velocity, acceleration) = (intended.velocity(), start.acceleration(end))
-  drift = (start.velocity(end, 0.5, order) - velocity).length() + acceleration / 2.0
-  bend = acceleration / 2.0 + drift.powi(2) / 4.0 + drift * velocity.length() / 2.0
-  Pace { speed: min(drift.to_degrees(), rough.speed), bend: min(bend, rough.bend) }
 }
 
 // Returns a gap that can't be exceeded between two samples. In a span of width h, the quaternion

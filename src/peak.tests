@@ -114,16 +114,6 @@ test "no gap is above its ceiling beside gimbal lock, with the frames a little o
   }
 }
 
-test "a blend's velocity and acceleration are what a close look shows" (step: AnyStep, at: u8) {
-  (start, end) = step.ends()
-  (share, order) = (F64(at) / 256.0, step.order)
-  velocity = start.velocity(end, share, order)
-  (before, after) = (start.blend(end, share - 1e-5, order), start.blend(end, share + 1e-5, order))
-  expect (after.times(before.inverse()).to_rotation_vector().scale(5e4) - velocity).length() < 1e-6
-  expect (start.velocity(end, share + 1e-3, order) - velocity).length() * 1e3
-    <= start.acceleration(end) + 1e-9
-}
-
 test "a gap that grows and shrinks at the full rate is seen to reach 180°, despite rounding" {
   start = Angles { first: -0.197, middle: -0.001, last: -0.001 }
   end = Angles { ..start, middle: -179.999 }
