@@ -1,11 +1,11 @@
 // Chooses the move to write when --places is given.
 import ./angles { Degrees }
 import ./limits { Limits, Tolerance, rounding_allowance }
+import ./margins { blend_error }
 import ./move { Move, has_frames_of, is_rounding_of }
 import ./old_module { OldMove }
 import ./order { Order }
 import ./orientation { degrees_between }
-import ./peak { blend_error }
 import ./places { Places, all_places }
 import ./planner
 import ./playback

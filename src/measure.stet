@@ -2,11 +2,12 @@
 // full. Checking gets the same figures sooner, from estimates.
 import ./angles
 import ./limits { SwingLimit }
+import ./margins
 import ./motion { Motion, Turn, sample_count, share_at }
 import ./move { Key }
 import ./old_module { OldMove }
 import ./order { Order }
-import ./peak { blend_error }
+import ./peak
 import ./step { Verdict }
 
 // Returns how far the old reader strays from one turn.
@@ -49,22 +50,18 @@ pub fn quick_verdict(
     size > limit or intended.is_reversed_by(start.angles, end.angles, order)
   }
 
-  // What this search can miss is too little to round to more than the limit.
   may_stray =
-    intended.turns.all(turn => peak.exceeds(start.angles, end.angles, order, turn, F64(limit)))
+    intended.turns.all(turn => peak.may_round_above(start.angles, end.angles, order, turn, limit))
   is_reversed = intended.is_reversed_by(start.angles, end.angles, order)
   if not may_stray and not is_reversed { return :smooth }
 
   estimate = intended.deviation_by(turn => estimate_step(order, start, end, turn))
-  var size = angles.rounded(estimate - blend_error)
-  if size != angles.rounded(estimate + blend_error) {
-    size = angles.rounded(intended.deviation_by(turn => play_step(played, order, start, end, turn)))
-  }
-
+  size = margins.sure_figure(estimate)
+    else angles.rounded(intended.deviation_by(turn => play_step(played, order, start, end, turn)))
   Verdict.of(size, is_reversed, limit)
 }
 
-// Returns what `play_step` would, to within `blend_error`.
+// Returns what `play_step` would, to within `margins.blend_error`.
 fn estimate_step(order: Order, start: Key, end: Key, intended: Turn) -> F64 {
   shares = times_to_play(order, start, end, intended).map(time => share_of(time, start, end))
   motion.widest_gap(

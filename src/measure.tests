@@ -1,5 +1,6 @@
 import ./angles { Degrees }
 import ./limits { Limits }
+import ./margins { blend_error }
 import ./move { Move }
 import ./move_file { MoveFile }
 import ./playback

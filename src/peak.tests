@@ -39,10 +39,13 @@ fn expect_peak_is_found(start: Angles, end: Angles, order: Order) {
     expect not exceeds(start, end, order, turn, found.gap + 0.00041)
 
     // The shortcuts change no figure.
+    figure = angles.rounded(found.gap)
+    expect may_round_above(start, end, order, turn, figure - 0.001)
+    expect not may_round_above(start, end, order, turn, figure + 0.001)
     expect found == plain_find(start, end, order, turn)
     shares = [0.0, 1.0, above_ends(start, end, order, turn) else 0.0]
     expect shares.map(share => angles.rounded(sample_at(share, start, end, order, turn).gap)).max()
-      == angles.rounded(found.gap)
+      == figure
   }
 }
 
@@ -62,6 +65,15 @@ test "a close look finds nothing above the peak beside gimbal lock, where angles
   }
 
   expect_peak_is_found(start, end, order)
+}
+
+test "the search goes as far as the rough pace asks, which can decide a figure's last digit" {
+  start = Angles { first: 0, middle: 60, last: 0 }
+  end = Angles { first: 20, middle: 63, last: 35 }
+  [turn] = turns_between(start, end, :xyz) else panic("that's less than half a turn")
+
+  // Going by the close pace alone, it would stop at 0.80648°.
+  expect angles.rounded(find(start, end, :xyz, turn).gap) == 0.807
 }
 
 test "a spin's peak is 180°, even when no sample would land on it" {

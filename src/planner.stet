@@ -64,11 +64,16 @@ fn deviation_of(
   size = angles.rounded(at_eighths)
   if not (size <= limit < angles.rounded(at_eighths * peak_headroom)) { return size }
 
-  // A peak up to this size would cost no more than the eighths do.
-  same_cost = min(size - size % deviation_grain + deviation_grain - 0.001, limit)
   turn = intended.nearest_turn(start, end, order)
-  if not peak.may_round_above(start, end, order, turn, same_cost) { return size }
-  max(size, angles.rounded(peak.find(start, end, order, turn).gap))
+  top = peak.find_above(start, end, order, turn, most_at_same_cost(size, limit)) else return size
+  max(size, angles.rounded(top.gap))
+}
+
+// Returns the largest deviation that costs no more than `size`, which is within the limit. That's
+// the last one in its grain, unless the limit comes first.
+fn most_at_same_cost(size: Degrees, limit: SwingLimit) -> Degrees {
+  next_grain = size - size % deviation_grain + deviation_grain
+  min(next_grain - Degrees.units(1), limit)
 }
 
 // How closely a step has been looked at. A closer look takes longer, and never lowers its cost.
