@@ -39,6 +39,16 @@ fn Turn.is_followed_by(self, start: Angles, end: Angles, order: Order) -> Bool {
     == agree_in_sign(end.orientation(order), @eighths[sample_count - 1])
 }
 
+// Which way round a step goes: counterclockwise about this axis of the world, which has any length.
+pub data Direction { axis: Vec3<F64> }
+
+// Returns the way round that blending these angles goes. A blend's quaternion changes smoothly, so
+// the one that takes its start to its end is the turn that it made, and not the rest of the circle.
+pub fn Direction.of_blend(start: Angles, end: Angles, order: Order) -> Direction {
+  [x, y, z, _] = end.orientation(order).times(start.orientation(order).inverse()).parts
+  Direction { axis: Vec3 { x, y, z } }
+}
+
 // There's one turn, or two if either way round will do.
 pub type Motion {
   pub readonly turns: List<Turn>,
@@ -56,13 +66,11 @@ pub fn Motion.between(start: Orientation, end: Orientation) -> Motion {
   Motion { turns, degrees: angles.rounded(vector.length().to_degrees()) }
 }
 
-// The same, but half a turn has to go the way that takes the quaternion `start` to `end`, and not
-// to its negative. The old reader's quaternions change smoothly, so for those it's the way that it
-// went.
-pub fn Motion.directed(start: Orientation, end: Orientation) -> Motion {
+// The same, but half a turn has to go in this direction.
+pub fn Motion.directed(start: Orientation, end: Orientation, direction: Direction) -> Motion {
   either = Motion.between(start, end)
   [one, other] = either.turns else return either
-  turn = if agree_in_sign(one.at(1.0), end) { one } else { other }
+  turn = if one.velocity().dot(direction.axis) > 0.0 { one } else { other }
   Motion { turns: [turn], degrees: either.degrees, is_directed_half_turn: true }
 }
 

@@ -21,3 +21,20 @@ test "the motion is the library's spherical interpolation" (a: [i8; 3], b: [i8; 
   seen = List.filled_by(sample_count, sample => start.slerp(end, share_at(sample)))
   expect Motion.between(start, end).deviation(seen) < 1e-4
 }
+
+test "a half turn goes in its direction, whatever its quaternions' signs" {
+  order = each(Order.all)
+  start = Angles { first: 30, middle: -50, last: 10 }
+  stride: Degrees = each(180, 179.999, -180)
+  [along, against] = [stride, stride - stride.units.sign() * Degrees(360)].map(by => Angles {
+    ..start,
+    last: start.last + by,
+  }) else panic("there are two ways round")
+
+  // A whole turn negates a quaternion.
+  from = start.orientation(order).times(about_z(each(0.0, 360.0)))
+  to = along.orientation(order).times(about_z(each(0.0, 360.0)))
+  motion = Motion.directed(from, to, Direction.of_blend(start, along, order))
+  expect not motion.is_reversed_by(start, along, order)
+  expect motion.is_reversed_by(start, against, order)
+}

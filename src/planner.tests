@@ -1,5 +1,6 @@
 import extra/space { Quat }
 import ./limits { Tolerance, default_tolerance }
+import ./motion { Direction }
 import ./old_module { OldMove }
 import ./orientation { Orientation }
 import ./playback { Playback }
@@ -251,11 +252,16 @@ test "a pan beside the pole gets the move that it would with no shortcuts" (
   tilt = 90.0 - F64(distance) * 0.0005
   swing = Degrees.units(Int(distance) / 2) + each(0, 0.005)
   noise = each(0.0, 0.0002)
-  shot = shot_of(List.filled_by(4, at => {
+  either_way = shot_of(List.filled_by(4, at => {
     [x, y, z] = shakes[at]
     turned(permitted[1], 0.0, tilt, F64(at * pace * 10))
       .times(xyz(F64(x) * noise, F64(y) * noise, F64(z) * noise))
-  })).with_directed_steps(is_directed)
+  }))
+
+  level = Angles { first: 0, middle: 0, last: 0 }
+  forward = Direction.of_blend(level, Angles { ..level, last: 90 }, permitted[1])
+  shot =
+    either_way.with_directions(is_directed.map(is_held => if is_held { forward } else { none }))
 
   limits = Limits { tolerance: 0.2, swing }
   for orders in [permitted[1..2], permitted[..]] {

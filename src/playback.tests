@@ -1,6 +1,6 @@
 import ./angles { Angles }
 import ./check
-import ./samples { about_y, about_z, old_writers_file, shot_of, xyz }
+import ./samples { about_y, about_z, counterclockwise_about_z, old_writers_file, shot_of, xyz }
 import ./shot { Pose }
 
 fn old_writers_swings(shot: Shot) -> List<Step> {
@@ -76,7 +76,7 @@ test "an unwrapped pan plays back exactly" {
 
 test "a half turn that goes against its direction is a swing, whatever the limit" {
   forward = shot_of([about_z(0.0), about_z(180.0)])
-  directed = forward.with_directed_steps([true])
+  directed = forward.with_directions([counterclockwise_about_z])
   swing: SwingLimit = each(0.1, 180)
   for (shot, pan_to, is_listed) in [
     (directed, 180, false),

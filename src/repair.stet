@@ -2,6 +2,7 @@
 import ./angles { Degrees, half_turn }
 import ./check
 import ./limits { Limits, SwingLimit }
+import ./motion { Direction }
 import ./move { Key, Move, has_frames_of }
 import ./move_file { MoveFile, max_angle }
 import ./order { Order }
@@ -17,8 +18,12 @@ pub data Repair { before: List<Step>, shot: Shot, move: Move }
 // The shot is the file's, and goes the file's way round on each step that had nothing wrong.
 pub spec fn is_intended(shot: Shot, file: MoveFile, before: [Step]) -> Bool {
   identical(shot.poses, file.shot.poses)
-    and shot.is_directed.size == before.size
-    and every at, step in before { shot.is_directed[at] == (step.verdict is :smooth) }
+    and shot.directions.size == before.size
+    and before.size < file.keys.size
+    and every at, step in before {
+      own = Direction.of_blend(file.keys[at].angles, file.keys[at + 1].angles, file.order)
+      identical(shot.directions[at], if step.verdict is :smooth { some(own) } else { none })
+    }
 }
 
 // Someone may have meant the spin between these frames, and a repair would stop it.
@@ -99,7 +104,11 @@ pub fn of_file(file: MoveFile, permitted: [Order], limits: Limits) -> Repair {
   }
 
   before = check.of_file(file, limits.swing)
-  intended = file.shot.with_directed_steps(before.map(step => step.verdict is :smooth))
+  intended = file.shot.with_directions(List.filled_by(before.size, at => {
+    if before[at].verdict is not :smooth { return none }
+    Direction.of_blend(file.keys[at].angles, file.keys[at + 1].angles, file.order)
+  }))
+
   chosen = choose(file, intended, before, permitted, limits)
   Repair { before, shot: intended, move: chosen }
 }

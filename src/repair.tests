@@ -1,3 +1,4 @@
+import vectors { Vec3 }
 import ./angles { Angles }
 import ./limits { default_tolerance }
 import ./old_module { OldMove }
@@ -111,9 +112,17 @@ fn AnyFile.read(self) -> MoveFile {
   file_of(@order, lines)
 }
 
+// The old reader's quaternions change smoothly, so they show which way round it went on each step.
 fn intended_by(file: MoveFile, limits: Limits) -> Shot {
-  own = check.of_file(file, limits.swing)
-  file.shot.with_directed_steps(own.map(step => step.verdict is not :jump | :swing(_)))
+  var directions = List<Direction?>()
+  for at, step in check.of_file(file, limits.swing) {
+    (start, end) = (file.shot.poses[at].orientation, file.shot.poses[at + 1].orientation)
+    [x, y, z, _] = end.times(start.inverse()).parts
+    is_faulty = step.verdict is :jump | :swing(_)
+    directions.push(if is_faulty { none } else { Direction { axis: Vec3 { x, y, z } } })
+  }
+
+  file.shot.with_directions(directions)
 }
 
 // Adds up the sizes that a move's report would print, less the limit.

@@ -1,6 +1,8 @@
 // Shots for the other modules' tests.
+import vectors { Vec3 }
 import extra/space { Quat }
 import ./angles { Angles, Degrees }
+import ./motion { Direction }
 import ./old_module { OldModule, OldPose }
 import ./order { Order }
 import ./orientation { Orientation }
@@ -48,3 +50,5 @@ pub fn AnyStep.ends(self) -> (Angles, Angles) {
   [a, b, c] = @strides
   (Angles { first, middle, last }, Angles { first: first + a, middle: middle + b, last: last + c })
 }
+
+pub const counterclockwise_about_z = Direction { axis: Vec3 { x: 0.0, y: 0.0, z: 1.0 } }

@@ -1,6 +1,6 @@
 // A shot is the command's input: the camera's orientation on each of its frames.
 import csv
-import ./motion { Motion }
+import ./motion { Direction, Motion }
 import ./orientation { Orientation }
 
 // The old reader takes a time as a float. Not far beyond this, that can't hold an eighth of a
@@ -13,10 +13,10 @@ pub data Pose { frame: Frame, orientation: Orientation }
 pub type Shot {
   pub readonly poses: List<Pose>,
 
-  // For each step, whether its quaternions' signs say which way round half a turn goes.
-  pub readonly is_directed: List<Bool>,
+  // For each step, which way round it goes if it's half a turn, or none if either way will do.
+  pub readonly directions: List<Direction?>,
 }
-  claim @poses.size > 0 and @is_directed.size == @poses.size - 1
+  claim @poses.size > 0 and @directions.size == @poses.size - 1
   claim every at in 1..@poses.size { @poses[at - 1].frame < @poses[at].frame }
 
 pub type ShotError =
@@ -48,20 +48,21 @@ pub fn Shot.new(poses: [Pose]) -> Shot {
     if sorted[at - 1].frame == sorted[at].frame { fail ShotError.repeated_frame(sorted[at].frame) }
   }
 
-  Shot { poses: sorted, is_directed: List.filled(sorted.size - 1, false) }
+  Shot { poses: sorted, directions: List.filled(sorted.size - 1, none) }
 }
 
-pub fn Shot.with_directed_steps(self, is_directed: [Bool]) -> Shot {
-  proved require is_directed.size == @poses.size - 1
-  claim identical(result.poses, @poses) and result.is_directed == is_directed
+pub fn Shot.with_directions(self, take directions: List<Direction?>) -> Shot {
+  proved require directions.size == @poses.size - 1
+  claim identical(result.poses, @poses) and identical(result.directions, directions)
 
-  Shot { poses: @poses, is_directed }
+  Shot { poses: @poses, directions }
 }
 
 // Returns the intended motion on the step that ends at `poses[at]`.
 pub fn Shot.motion_to(self, at: Size) -> Motion {
   (start, end) = (@poses[at - 1].orientation, @poses[at].orientation)
-  if @is_directed[at - 1] { Motion.directed(start, end) } else { Motion.between(start, end) }
+  direction = @directions[at - 1] else return Motion.between(start, end)
+  Motion.directed(start, end, direction)
 }
 
 spec fn has_distinct_frames(poses: [Pose]) -> Bool {
