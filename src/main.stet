@@ -83,12 +83,11 @@ claim before io.save(_, contents, _) {
       any repair.of_file(_, _, _) returned repaired {
         contents == repaired.move.file_text().bytes
           and not repair.has_keyed_turn(file)
-          and was_checked(file, repaired.before, options)
-          and if repair.has_no_jumps(file)
+          and was_checked(file, repaired.original.steps, options)
+          and repair.is_original_of(repaired.original, file)
+          and if repair.has_no_jumps(file.keys)
               and (options.orders.is_empty() or options.orders.has(file.order)) {
-                repair.is_no_worse(
-                  repaired.move, file, repaired.shot, repaired.before, options.swing,
-                )
+                repair.is_no_worse(repaired.move, repaired.original, options.swing)
               }
       }
     }
@@ -102,8 +101,9 @@ claim before io.save(_, _, _) {
     every MoveFile.read(_) returned file {
       any playback.verify(_, _, shot, _) returned _ {
         any repair.of_file(_, _, _) returned repaired {
-          was_checked(file, repaired.before, options)
-            and repair.is_intended(shot, file, repaired.before)
+          was_checked(file, repaired.original.steps, options)
+            and repair.is_original_of(repaired.original, file)
+            and identical(shot, repaired.original.shot)
         }
       }
     }
@@ -214,8 +214,8 @@ fn write_move(options: Options, out: Path) -> Bool {
       fail options.refusal("nothing was written, because {e}")
     }
 
-    before = report.describe_before(file.order, repaired.before)
-    return save_and_report(options, out, repaired.move, repaired.shot, before)
+    before = report.describe_before(file.order, repaired.original.steps)
+    return save_and_report(options, out, repaired.move, repaired.original.shot, before)
   }
 
   text = input.utf8() else fail io.error(options.shot.path(), :not_utf8)

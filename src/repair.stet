@@ -1,7 +1,7 @@
 // Chooses the move to write in place of a move file that already exists.
 import ./angles { Degrees, half_turn }
 import ./check
-import ./limits { Limits, SwingLimit }
+import ./limits { Limits, SwingLimit, Tolerance }
 import ./motion { Direction }
 import ./move { Key, Move, has_frames_of }
 import ./move_file { MoveFile, max_angle }
@@ -12,18 +12,52 @@ import ./shot { Frame, Shot }
 import ./step { Step, all_smooth, covers, total_beyond, total_excess }
 import ./unwrapping { unwrapped, within_half_turn }
 
-// `before` is what checking the file found, and `shot` is what the move has to follow.
-pub data Repair { before: List<Step>, shot: Shot, move: Move }
+// The file that's being repaired, once it has been checked. `shot` is what its repair has to
+// follow.
+pub type Original {
+  pub readonly order: Order,
+  pub readonly keys: [Key],
+  pub readonly steps: List<Step>,
+  pub readonly shot: Shot,
+}
+  claim covers(@steps, @keys) and @keys.size == @shot.poses.size
+  claim every at, key in @keys { key.frame == @shot.poses[at].frame }
 
-// The shot is the file's, and goes the file's way round on each step that had nothing wrong.
-pub spec fn is_intended(shot: Shot, file: MoveFile, before: [Step]) -> Bool {
-  identical(shot.poses, file.shot.poses)
-    and shot.directions.size == before.size
-    and before.size < file.keys.size
-    and every at, step in before {
+pub data Repair { original: Original, move: Move }
+
+// It has the file's order, keys and orientations. Its shot goes the file's way round on each step
+// that had nothing wrong, and either way on the others.
+pub spec fn is_original_of(original: Original, file: MoveFile) -> Bool {
+  original.order == file.order
+    and original.keys == file.keys
+    and identical(original.shot.poses, file.shot.poses)
+    and every at, step in original.steps {
       own = Direction.of_blend(file.keys[at].angles, file.keys[at + 1].angles, file.order)
-      identical(shot.directions[at], if step.verdict is :smooth { some(own) } else { none })
+      identical(
+        original.shot.directions[at],
+        if step.verdict is :smooth { some(own) } else { none },
+      )
     }
+}
+
+fn Original.of(file: MoveFile, limit: SwingLimit) -> Original {
+  claim is_original_of(result, file)
+  claim any check.of_file(checked, given) returned steps {
+    identical(checked, file) and given == limit and steps == result.steps
+  }
+
+  steps = check.of_file(file, limit)
+  directions = List.filled_by(steps.size, at => {
+    if steps[at].verdict is not :smooth { return none }
+    Direction.of_blend(file.keys[at].angles, file.keys[at + 1].angles, file.order)
+  })
+
+  Original {
+    order: file.order,
+    keys: file.keys,
+    steps,
+    shot: file.shot.with_directions(directions),
+  }
 }
 
 // Someone may have meant the spin between these frames, and a repair would stop it.
@@ -48,33 +82,25 @@ spec fn is_keyed_turn(start: Key, end: Key, order: Order) -> Bool {
   }
 }
 
-pub spec fn has_no_jumps(file: MoveFile) -> Bool {
-  every at in 1..file.keys.size {
-    within_half_turn(file.keys[at].angles, file.keys[at - 1].angles)
-  }
+pub spec fn has_no_jumps(keys: [Key]) -> Bool {
+  every at in 1..keys.size { within_half_turn(keys[at].angles, keys[at - 1].angles) }
 }
 
 // The move is the file's own. Or else the file swings, and the move was found to stay within the
-// limit, or to stray strictly less beyond it. `before` is what checking the file found.
-pub spec fn is_no_worse(
-  move: Move,
-  file: MoveFile,
-  intended: Shot,
-  before: [Step],
-  limit: SwingLimit,
-) -> Bool {
-  if move.order == file.order and move.keys == file.keys {
+// limit, or to stray strictly less beyond it.
+pub spec fn is_no_worse(move: Move, original: Original, limit: SwingLimit) -> Bool {
+  if move.order == original.order and move.keys == original.keys {
     true
   } else {
-    before.any(step => step.verdict is :swing(_))
+    original.steps.any(step => step.verdict is :swing(_))
       and (any check.has_excess(checked, shot, given) returned false {
-        checked == move and identical(shot, intended) and given == limit
+        checked == move and identical(shot, original.shot) and given == limit
       }
         or any check.of_move(checked, shot, given) returned after {
           checked == move
-            and identical(shot, intended)
+            and identical(shot, original.shot)
             and given == limit
-            and total_beyond(after, limit) < total_beyond(before, limit)
+            and total_beyond(after, limit) < total_beyond(original.steps, limit)
         })
   }
 }
@@ -83,19 +109,19 @@ pub fn of_file(file: MoveFile, permitted: [Order], limits: Limits) -> Repair {
   require permitted.size > 0
   claim (fails KeyedTurn) == has_keyed_turn(file)
   claim if succeeds {
-    permitted.has(result.move.order) and has_frames_of(result.move, result.shot)
+    permitted.has(result.move.order) and has_frames_of(result.move, result.original.shot)
   }
 
-  claim if succeeds { is_intended(result.shot, file, result.before) }
+  claim if succeeds { is_original_of(result.original, file) }
 
   claim if succeeds {
-    any check.of_file(checked, limit) returned before {
-      identical(checked, file) and limit == limits.swing and before == result.before
+    any check.of_file(checked, limit) returned steps {
+      identical(checked, file) and limit == limits.swing and steps == result.original.steps
     }
   }
 
-  claim if succeeds and permitted.has(file.order) and has_no_jumps(file) {
-    is_no_worse(result.move, file, result.shot, result.before, limits.swing)
+  claim if succeeds and permitted.has(file.order) and has_no_jumps(file.keys) {
+    is_no_worse(result.move, result.original, limits.swing)
   }
 
   for at in 1..file.keys.size {
@@ -103,14 +129,9 @@ pub fn of_file(file: MoveFile, permitted: [Order], limits: Limits) -> Repair {
     if may_be_keyed(start, end) { fail KeyedTurn { from: start.frame, to: end.frame } }
   }
 
-  before = check.of_file(file, limits.swing)
-  intended = file.shot.with_directions(List.filled_by(before.size, at => {
-    if before[at].verdict is not :smooth { return none }
-    Direction.of_blend(file.keys[at].angles, file.keys[at + 1].angles, file.order)
-  }))
-
-  chosen = choose(file, intended, before, permitted, limits)
-  Repair { before, shot: intended, move: chosen }
+  original = Original.of(file, limits.swing)
+  chosen = choose(original, permitted, limits)
+  Repair { original, move: chosen }
 }
 
 fn may_be_keyed(start: Key, end: Key) -> Bool {
@@ -124,53 +145,44 @@ fn winds(from: Degrees, to: Degrees) -> Bool {
   (to - from).abs() > half_turn and max(from.abs(), to.abs()) > half_turn
 }
 
-fn choose(
-  file: MoveFile,
-  intended: Shot,
-  before: [Step],
-  permitted: [Order],
-  limits: Limits,
-) -> Move {
-  proved require covers(before, file.keys) and identical(intended.poses, file.shot.poses)
+fn choose(original: Original, permitted: [Order], limits: Limits) -> Move {
   claim if succeeds {
-    permitted.has(result.order) and has_frames_of(result, file.shot)
+    permitted.has(result.order) and has_frames_of(result, original.shot)
   }
 
-  claim if succeeds and permitted.has(file.order) and has_no_jumps(file) {
-    is_no_worse(result, file, intended, before, limits.swing)
+  claim if succeeds and permitted.has(original.order) and has_no_jumps(original.keys) {
+    is_no_worse(result, original, limits.swing)
   }
 
-  is_permitted = permitted.has(file.order)
-  may_stay = is_permitted and not before.any(step => step.verdict is :jump)
+  is_permitted = permitted.has(original.order)
+  may_stay = is_permitted and not original.steps.any(step => step.verdict is :jump)
 
   // Nothing could stray less than this, so there's no need to plan.
-  if may_stay and all_smooth(before) { return unchanged(file) }
+  if may_stay and all_smooth(original.steps) { return original.unchanged() }
 
   // Rigs are set up for the file's order.
   if is_permitted {
-    same_order = plan(file, intended, [file.order], limits)
-    if not check.has_excess(same_order, intended, limits.swing) { return same_order }
+    same_order =
+      original.restart(planner.plan(original.shot, [original.order], limits), limits.tolerance)
+    if not check.has_excess(same_order, original.shot, limits.swing) { return same_order }
   }
 
-  planned = plan(file, intended, permitted, limits)
-  if not may_stay { return planned }
-  after = check.of_move(planned, intended, limits.swing)
-  if total_excess(after, limits.swing) < total_excess(before, limits.swing) {
-    planned
-  } else {
-    unchanged(file)
-  }
+  best = original.restart(planner.plan(original.shot, permitted, limits), limits.tolerance)
+  if not may_stay { return best }
+  after = check.of_move(best, original.shot, limits.swing)
+  is_better = total_excess(after, limits.swing) < total_excess(original.steps, limits.swing)
+  if is_better { best } else { original.unchanged() }
 }
 
-// Plans a move, and if that's in the file's order, starts it from the file's own first angles. The
-// others follow on from those, so the motion is the one that was planned.
-fn plan(file: MoveFile, intended: Shot, permitted: [Order], limits: Limits) -> Move {
-  require permitted.size > 0
-  claim permitted.has(result.order) and has_frames_of(result, intended) and result.places == 3
+// Starts a planned move from the file's own first angles. The others follow on from those, so the
+// motion is the one that was planned. The move is left as it is if it's in another order, if its
+// first frame could be moved onto the pole, or if an angle would pass a file's limit.
+fn Original.restart(self, take planned: Move, tolerance: Tolerance) -> Move {
+  proved require has_frames_of(planned, @shot) and planned.places == 3
+  claim result.order == planned.order and has_frames_of(result, @shot) and result.places == 3
 
-  planned = planner.plan(intended, permitted, limits)
-  (usual, own) = (planned.keys[0].angles, file.keys[0].angles)
-  if planned.order != file.order or can_reach_pole(usual, limits.tolerance) { return planned }
+  (usual, own) = (planned.keys[0].angles, @keys[0].angles)
+  if planned.order != @order or can_reach_pole(usual, tolerance) { return planned }
 
   // Off the pole, the file's angles are the usual ones or their flip, give or take whole turns.
   is_flipped = unwrapped(own, usual).middle != usual.middle
@@ -182,13 +194,13 @@ fn plan(file: MoveFile, intended: Shot, permitted: [Order], limits: Limits) -> M
     }
   })
 
-  fits = followed.all(stored => stored.columns(file.order).all(angle => angle.abs() <= max_angle))
-  if fits { Move.new(intended, file.order, followed) } else { planned }
+  fits = followed.all(stored => stored.columns(@order).all(angle => angle.abs() <= max_angle))
+  if fits { Move.new(@shot, @order, followed) } else { planned }
 }
 
-fn unchanged(file: MoveFile) -> Move {
-  claim result.order == file.order and has_frames_of(result, file.shot)
-  claim if has_no_jumps(file) { result.keys == file.keys }
+fn Original.unchanged(self) -> Move {
+  claim result.order == @order and has_frames_of(result, @shot)
+  claim if has_no_jumps(@keys) { result.keys == @keys }
 
-  Move.new(file.shot, file.order, file.keys.map(key => key.angles))
+  Move.new(@shot, @order, @keys.map(key => key.angles))
 }

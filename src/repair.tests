@@ -90,7 +90,7 @@ test "a half turn that was a jump or a swing may go either way" {
   // The last of these goes round z by way of half a turn about both x and y.
   file =
     file_of(:xyz, each("1 0 0 0\n2 0 0 540\n", "1 0 0 0\n2 0 0 -540\n", "1 0 0 0\n2 180 180 0\n"))
-  expect of_file(file, [:yxz], Limits {}).shot.motion_to(1).turns.size == 2
+  expect of_file(file, [:yxz], Limits {}).original.shot.motion_to(1).turns.size == 2
 }
 
 // An angle moves by this many notches of 15°. So it often lands on a pole or reaches half a turn,
