@@ -157,6 +157,10 @@ Options is cli.Cli {
 
 fn Options.limits(self) -> Limits { Limits { tolerance: @tolerance, swing: @swing } }
 
+fn Options.permitted(self) -> [Order] {
+  if @orders.is_empty() { Order.all } else { @orders }
+}
+
 // The move was played with --swing as its limit, and the report on it was printed. `has_swings`
 // says whether that lists any.
 spec fn was_reported(options: Options, has_swings: Bool) -> Bool {
@@ -194,7 +198,9 @@ type Failure { message: Text }
 
 fn Options.refusal(self, reason: Str) -> Failure { Failure { message: "{@shot.text()}: {reason}" } }
 
-// Returns true if the move that it wrote has no swings.
+fn not_written(reason: Str) -> Text { "nothing was written, because {reason}" }
+
+// Returns true if the move that it wrote has no swings, as do the next three.
 fn write_move(options: Options, out: Path) -> Bool {
   claim if succeeds { was_reported(options, not result) }
 
@@ -203,34 +209,41 @@ fn write_move(options: Options, out: Path) -> Bool {
   }
 
   input = io.read(options.shot.path())
-  permitted: [Order] = if options.orders.is_empty() { Order.all } else { options.orders }
   if move_file.has_title(input) {
-    if options.places is not none {
-      fail options.refusal("--places is for CSV shots, and this is a move file")
-    }
-
-    file = MoveFile.read(input) catch e { fail options.refusal("{e}") }
-    repaired = repair.of_file(file, permitted, options.limits()) catch e {
-      fail options.refusal("nothing was written, because {e}")
-    }
-
-    before = report.describe_before(file.order, repaired.original.steps)
-    return save_and_report(options, out, repaired.move, repaired.original.shot, before)
+    write_repair(options, out, input)
+  } else {
+    write_from_csv(options, out, input)
   }
-
-  text = input.utf8() else fail io.error(options.shot.path(), :not_utf8)
-  original = Shot.from_csv(text) catch e { fail options.refusal("{e}") }
-  planned = match options.places {
-    none => planner.plan(original, permitted, options.limits())
-    some(places) => fewer_places.plan(original, permitted, options.limits(), places) catch e {
-      fail options.refusal("nothing was written, because {e}")
-    }
-  }
-
-  save_and_report(options, out, planned, original, none)
 }
 
-// Returns true if the move has no swings. The report begins with `first_line`, if there is one.
+fn write_from_csv(options: Options, out: Path, input: [u8]) -> Bool {
+  text = input.utf8() else fail io.error(options.shot.path(), :not_utf8)
+  shot = Shot.from_csv(text) catch e { fail options.refusal("{e}") }
+  planned = match options.places {
+    none => planner.plan(shot, options.permitted(), options.limits())
+    some(places) => fewer_places.plan(shot, options.permitted(), options.limits(), places) catch e {
+      fail options.refusal(not_written("{e}"))
+    }
+  }
+
+  save_and_report(options, out, planned, shot, none)
+}
+
+fn write_repair(options: Options, out: Path, input: [u8]) -> Bool {
+  if options.places is not none {
+    fail options.refusal("--places is for CSV shots, and this is a move file")
+  }
+
+  file = MoveFile.read(input) catch e { fail options.refusal("{e}") }
+  repaired = repair.of_file(file, options.permitted(), options.limits()) catch e {
+    fail options.refusal(not_written("{e}"))
+  }
+
+  before = report.describe_before(file.order, repaired.original.steps)
+  save_and_report(options, out, repaired.move, repaired.original.shot, before)
+}
+
+// The report begins with `first_line`, if there is one.
 fn save_and_report(options: Options, out: Path, move: Move, shot: Shot, first_line: Str?) -> Bool {
   proved require has_frames_of(move, shot)
   claim if succeeds { was_reported(options, not result) }
@@ -239,7 +252,7 @@ fn save_and_report(options: Options, out: Path, move: Move, shot: Shot, first_li
   played = playback.verify(text, move, shot, options.limits()) catch e {
     may_be_rounding = e is Mismatch(:out_of_tolerance(_)) and move.places < all_places
     advice = if may_be_rounding { " (give more --places, or a wider --tolerance)" } else { "" }
-    fail Failure { message: "nothing was written, because {e}{advice}" }
+    fail Failure { message: not_written("{e}{advice}") }
   }
 
   io.save(out, text)
