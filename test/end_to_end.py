@@ -119,6 +119,11 @@ def shot_in(text):
     return {frame: move.orientation_at(frame) for frame in move.frames}
 
 
+def run_command(*args, stdout=subprocess.PIPE):
+    command = [os.environ["PROGRAM"], *args]
+    return subprocess.run(command, stdout=stdout, stderr=subprocess.PIPE, encoding="utf-8")
+
+
 class Command(unittest.TestCase):
     def write(self, poses, *options, tolerance=None):
         """Runs the command, checks the spec's rules, and returns the move and its swings by frame."""
@@ -128,10 +133,9 @@ class Command(unittest.TestCase):
         return self.write_from("shot.csv", poses, *options, tolerance=tolerance)
 
     def write_from(self, given, poses, *options, tolerance=None):
-        command = [os.environ["PROGRAM"], given, "--out", "shot.move", *options]
         if tolerance:
-            command += ["--tolerance", str(tolerance)]
-        run = subprocess.run(command, capture_output=True, encoding="utf-8")
+            options += ("--tolerance", str(tolerance))
+        run = run_command(given, "--out", "shot.move", *options)
         self.assertEqual(run.stderr, "")
         flagged = re.findall(r"^swing: frames (\S+) to \S+, (\S+)°$", run.stdout, re.MULTILINE)
         self.assertEqual(run.returncode, 1 if flagged else 0)
@@ -203,8 +207,7 @@ class Command(unittest.TestCase):
             self.write(poses, *options, tolerance=math.ceil(worst * 1000) / 1000)
 
             options += ["--tolerance", str(math.floor(worst * 1000) / 1000)]
-            command = [os.environ["PROGRAM"], "shot.csv", "--out", "refused.move", *options]
-            run = subprocess.run(command, capture_output=True, encoding="utf-8")
+            run = run_command("shot.csv", "--out", "refused.move", *options)
             self.assertIn("outside the tolerance (give more --places", run.stderr)
             self.assertEqual((run.returncode, os.path.exists("refused.move")), (2, False))
 
@@ -221,8 +224,7 @@ class Command(unittest.TestCase):
     def check(self, text):
         """Checks a move file, requires its jumps to be listed, and returns its swings by frame."""
         pathlib.Path("old.move").write_text(text)
-        command = [os.environ["PROGRAM"], "old.move", "--check"]
-        run = subprocess.run(command, capture_output=True, encoding="utf-8")
+        run = run_command("old.move", "--check")
         jumps = re.findall(r"^jump: frames (\S+) to \S+$", run.stdout, re.MULTILINE)
         swings = re.findall(r"^swing: frames (\S+) to \S+, (\S+)°$", run.stdout, re.MULTILINE)
         self.assertEqual((run.stderr, run.returncode), ("", 1 if jumps or swings else 0))
@@ -268,23 +270,20 @@ class Command(unittest.TestCase):
         os.symlink(".", "here")
         for other in ["soft.csv", "hard.csv", "here/only.csv", shot.resolve()]:
             for given, out in [(shot, other), (other, shot)]:
-                command = [os.environ["PROGRAM"], given, "--out", out]
-                run = subprocess.run(command, capture_output=True, encoding="utf-8")
+                run = run_command(given, "--out", out)
                 self.assertEqual(run.stderr, "movewriter: --out would overwrite the shot\n")
                 self.assertEqual((run.returncode, shot.read_text()), (2, text))
 
     @unittest.skipUnless(os.path.exists("/dev/full"), "needs a file that's always full")
     def test_a_list_of_swings_is_not_lost_in_silence(self):
         pathlib.Path("whip.csv").write_text("frame,qw,qx,qy,qz\n1,1,0,0,0\n2,1,1,1,1\n")
-        command = [os.environ["PROGRAM"], "whip.csv", "--out", "whip.move", "--order", "xyz"]
         with open("/dev/full", "w") as full:
-            run = subprocess.run(command, stdout=full, stderr=subprocess.PIPE, encoding="utf-8")
+            run = run_command("whip.csv", "--out", "whip.move", "--order", "xyz", stdout=full)
         self.assertEqual(run.stderr, "movewriter: the move was written, but its report was lost\n")
         self.assertEqual(run.returncode, 1)
 
         with open("/dev/full", "w") as full:
-            command = [os.environ["PROGRAM"], "whip.move", "--check"]
-            run = subprocess.run(command, stdout=full, stderr=subprocess.PIPE, encoding="utf-8")
+            run = run_command("whip.move", "--check", stdout=full)
         self.assertEqual(run.stderr, "movewriter: the file was checked, but its report was lost\n")
         self.assertEqual(run.returncode, 1)
 
