@@ -1,6 +1,6 @@
 // Measures how far the old reader strays on one step. A move that's about to be saved is played in
 // full. Checking gets the same figures sooner, from estimates.
-import ./angles
+import ./angles { Degrees }
 import ./limits { SwingLimit }
 import ./margins
 import ./motion { Motion, Turn, sample_count, share_at }
@@ -10,8 +10,23 @@ import ./order { Order }
 import ./peak
 import ./step { Verdict }
 
-// Returns how far the old reader strays from one turn.
-pub fn play_step(played: OldMove, order: Order, start: Key, end: Key, intended: Turn) -> F64 {
+// Returns how far the old reader strays from the intended motion, as a report gives it.
+pub fn play_motion(
+  played: OldMove,
+  order: Order,
+  start: Key,
+  end: Key,
+  intended: Motion,
+) -> Degrees {
+  claim any play_step(asked, _, from, to, _) returned gap {
+    identical(asked, played) and from == start and to == end and result == angles.rounded(gap)
+  }
+
+  angles.rounded(intended.deviation_by(turn => play_step(played, order, start, end, turn)))
+}
+
+// Returns how far it strays from one turn.
+fn play_step(played: OldMove, order: Order, start: Key, end: Key, intended: Turn) -> F64 {
   times = times_to_play(order, start, end, intended)
   motion.widest_gap(
     times.map(time => intended.at(share_of(time, start, end))),
@@ -56,8 +71,7 @@ pub fn quick_verdict(
   if not may_stray and not is_reversed { return :smooth }
 
   estimate = intended.deviation_by(turn => estimate_step(order, start, end, turn))
-  size = margins.sure_figure(estimate)
-    else angles.rounded(intended.deviation_by(turn => play_step(played, order, start, end, turn)))
+  size = margins.sure_figure(estimate) else play_motion(played, order, start, end, intended)
   Verdict.of(size, is_reversed, limit)
 }
 

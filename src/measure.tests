@@ -1,4 +1,3 @@
-import ./angles { Degrees }
 import ./limits { Limits }
 import ./margins { blend_error }
 import ./move { Move }

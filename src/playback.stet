@@ -1,7 +1,7 @@
 // Plays a move file through the old reader, and compares what it shows with the shot.
 import ./angles { Degrees }
 import ./limits { Limits, SwingLimit, Tolerance }
-import ./measure { play_step }
+import ./measure { play_motion }
 import ./move { Key, Move, has_frames_of }
 import ./old_module { OldKey, OldMove }
 import ./order { Order }
@@ -121,8 +121,7 @@ fn play(played: OldMove, order: Order, keys: [Key], shot: Shot, limits: Limits) 
   var steps = List<Step>(), worst_deviation: Degrees = 0
   for at in 1..keys.size {
     (start, end, intended) = (keys[at - 1], keys[at], shot.motion_to(at))
-    gap = intended.deviation_by(turn => play_step(played, order, start, end, turn))
-    deviation = angles.rounded(gap)
+    deviation = play_motion(played, order, start, end, intended)
     is_reversed = intended.is_reversed_by(start.angles, end.angles, order)
     verdict = Verdict.of(deviation, is_reversed, limits.swing)
     steps.push(Step { from: start.frame, to: end.frame, verdict })
@@ -132,8 +131,7 @@ fn play(played: OldMove, order: Order, keys: [Key], shot: Shot, limits: Limits) 
   Playback { worst_frame_error, worst_deviation, steps }
 }
 
-// No two neighboring frames go unmeasured. Each step's verdict comes from playing its frames, and
-// from comparing it with the direction that the shot gives it. None strayed more than the worst.
+// No two neighboring frames go unmeasured, and each step names its frames.
 spec fn were_played(
   played: OldMove,
   found: Playback,
@@ -149,12 +147,23 @@ spec fn were_played(
       is_reversed = shot.motion_to(at + 1).is_reversed_by(start.angles, end.angles, order)
       step.from == start.frame
         and step.to == end.frame
-        and any play_step(asked, _, from, to, _) returned gap {
-          identical(asked, played)
-            and from == start
-            and to == end
-            and is_verdict_on(step.verdict, angles.rounded(gap), is_reversed, limit)
-            and angles.rounded(gap) <= found.worst_deviation
-        }
+        and was_played(played, step, is_reversed, limit, found.worst_deviation)
     }
+}
+
+// The step's verdict is the one on what playing its two frames gave, which was at most `worst`.
+spec fn was_played(
+  played: OldMove,
+  step: Step,
+  is_reversed: Bool,
+  limit: SwingLimit,
+  worst: Degrees,
+) -> Bool {
+  any play_motion(asked, _, start, end, _) returned deviation {
+    identical(asked, played)
+      and start.frame == step.from
+      and end.frame == step.to
+      and is_verdict_on(step.verdict, deviation, is_reversed, limit)
+      and deviation <= worst
+  }
 }
