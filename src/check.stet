@@ -6,7 +6,7 @@ import ./move { Key, Move, has_frames_of }
 import ./move_file { MoveFile }
 import ./old_module { OldMove }
 import ./order { Order }
-import ./shot { Shot }
+import ./shot { Shot, is_undirected }
 import ./step { Step, Verdict, beyond, covers }
 import ./unwrapping { within_half_turn }
 
@@ -23,8 +23,15 @@ pub spec fn were_measured(steps: [Step], keys: [Key], limit: SwingLimit) -> Bool
   }
 }
 
+spec fn swings_only_beyond(verdict: Verdict, limit: SwingLimit) -> Bool {
+  if verdict is :swing(size) { size > limit }
+}
+
 pub fn of_file(file: MoveFile, limit: SwingLimit) -> List<Step> {
   claim covers(result, file.keys) and were_measured(result, file.keys, limit)
+
+  // A file can't reverse its own half turns.
+  claim every step in result { swings_only_beyond(step.verdict, limit) }
 
   of_keys(file.played, file.order, file.keys, file.shot, limit)
 }
@@ -70,6 +77,9 @@ fn of_keys(
 ) -> List<Step> {
   proved require keys.size > 0
   claim covers(result, keys) and were_measured(result, keys, limit)
+  claim if is_undirected(shot) {
+    every step in result { swings_only_beyond(step.verdict, limit) }
+  }
 
   var steps = List<Step>()
   for at in 1..keys.size {
@@ -92,6 +102,7 @@ fn judge(
   require 1 <= at < keys.size and keys.size == shot.poses.size
   claim (result is :jump) == not within_half_turn(keys[at].angles, keys[at - 1].angles)
   claim result is :jump or was_measured(result, keys[at - 1], keys[at], limit)
+  claim if is_undirected(shot) { swings_only_beyond(result, limit) }
 
   (start, end) = (keys[at - 1], keys[at])
   if start.angles.longest_step_to(end.angles) > half_turn { return :jump }

@@ -4,7 +4,7 @@ import ./move { Key }
 import ./old_module { OldKey, OldMove }
 import ./order { Order }
 import ./playback
-import ./shot { Frame, Pose, Shot, max_frame }
+import ./shot { Frame, Pose, Shot, is_undirected, max_frame }
 
 pub const max_angle: Degrees = 1_000_000_000
 
@@ -20,7 +20,7 @@ pub type MoveFile {
   pub readonly keys: List<Key>,
   pub readonly shot: Shot,  // what the old reader shows on each frame
 }
-  claim @keys.size == @shot.poses.size
+  claim @keys.size == @shot.poses.size and is_undirected(@shot)
   claim every at, key in @keys { key.frame == @shot.poses[at].frame }
 
 pub type MoveFileError = unreadable(Text) | bad_frame(line: Int) | bad_angle(line: Int)
@@ -86,7 +86,7 @@ fn exact(angle: F64) -> Degrees? {
 
 fn shot_shown(played: OldMove, keys: [Key]) -> Shot {
   require every at in 1..keys.size { keys[at - 1].frame < keys[at].frame }
-  claim result.poses.size == keys.size
+  claim result.poses.size == keys.size and is_undirected(result)
   claim every at, key in keys { key.frame == result.poses[at].frame }
 
   seen = played.orientations_at(keys.map(key => F64(key.frame)))

@@ -39,7 +39,10 @@ pub ShotError is Shown {
 
 // The poses may come in any order.
 pub fn Shot.new(poses: [Pose]) -> Shot {
-  claim if succeeds { is_permutation(result.poses, poses) }
+  claim if succeeds {
+    is_permutation(result.poses, poses) and is_undirected(result)
+  }
+
   claim succeeds == (poses.size > 0 and has_distinct_frames(poses))
 
   if poses.is_empty() { fail ShotError.no_frames }
@@ -63,6 +66,10 @@ pub fn Shot.motion_to(self, at: Size) -> Motion {
   (start, end) = (@poses[at - 1].orientation, @poses[at].orientation)
   direction = @directions[at - 1] else return Motion.between(start, end)
   Motion.directed(start, end, direction)
+}
+
+pub spec fn is_undirected(shot: Shot) -> Bool {
+  every direction in shot.directions { direction is none }
 }
 
 spec fn has_distinct_frames(poses: [Pose]) -> Bool {
