@@ -216,9 +216,11 @@ fn write_move(options: Options, out: Path) -> Bool {
   }
 }
 
-fn write_from_csv(options: Options, out: Path, input: [u8]) -> Bool {
+// These two take the input, so that its memory is freed before a move is planned.
+fn write_from_csv(options: Options, out: Path, take input: List<u8>) -> Bool {
   text = input.utf8() else fail io.error(options.shot.path(), :not_utf8)
   shot = Shot.from_csv(text) catch e { fail options.refusal("{e}") }
+  _ = take input
   planned = match options.places {
     none => planner.plan(shot, options.permitted(), options.limits())
     some(places) => fewer_places.plan(shot, options.permitted(), options.limits(), places) catch e {
@@ -229,12 +231,13 @@ fn write_from_csv(options: Options, out: Path, input: [u8]) -> Bool {
   save_and_report(options, out, planned, shot, none)
 }
 
-fn write_repair(options: Options, out: Path, input: [u8]) -> Bool {
+fn write_repair(options: Options, out: Path, take input: List<u8>) -> Bool {
   if options.places is not none {
     fail options.refusal("--places is for CSV shots, and this is a move file")
   }
 
   file = MoveFile.read(input) catch e { fail options.refusal("{e}") }
+  _ = take input
   repaired = repair.of_file(file, options.permitted(), options.limits()) catch e {
     fail options.refusal(not_written("{e}"))
   }
