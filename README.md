@@ -1,16 +1,19 @@
 # movewriter
-Writes camera move files whose angles don't spin or flip between frames.
+movewriter is a command that writes camera move files whose angles don't spin or flip between frames,
+so that effects artists get the motion blur that they meant.
 
 A move file holds three rounded angles for each frame, and its reader blends them in straight lines.
 The old Python writer converts each frame by itself, so a pan from 179° to 181° is stored as 179 and
 -179, and the motion blur shows a full spin. This command replaces that writer. It chooses one axis
 order, and among each frame's equivalent angles, across the whole shot. Then it plays the result
-through the old Python reader, and flags any swing that's left. It also checks and repairs move files
+through the old Python reader, and flags any **swing** that's left, which is a step between two frames
+on which the camera strays too far from the intended motion. It also checks and repairs move files
 that already exist.
 
 ## Running it
 Build it with `stet build`, which needs Python 3.11 or later and a C compiler. That writes tmp/main,
-and the folder tmp/main.foreign, which has to stay beside it.
+and the folder tmp/main.foreign, which has to stay beside it. Then give it a shot, and the move file
+to write. The examples here all run from the top of the project.
 
     $ tmp/main examples/turn.csv --out tmp/turn.move
     5 frames, axis order xyz
@@ -18,7 +21,8 @@ and the folder tmp/main.foreign, which has to stay beside it.
     worst error found between frames: 0.017° (swing limit 0.100°)
     0 swings
 
-That shot pans through 180° as it tilts over the pole. These are its lines from each writer:
+That shot pans through 180° as it tilts over the pole, where the middle angle is 90° and the other two
+turn about the same axis. That's also called gimbal lock. These are its lines from each writer:
 
     The old writer                  movewriter
     1001 1.000 82.000 176.000       1001 1.000 82.000 176.000
@@ -57,7 +61,7 @@ whose first line is `camera-move 1` is a move file instead, and gets repaired.
 
 **No cell may hold a line break,** even in a column that's ignored. In CSV, two ditto marks (`"`) make
 one cell of the lines between them, which would lose frames. Such a shot is refused, naming the line
-on which the first such cell begins. The header is line 1. Write a ditto mark as `""""`.
+on which the first such cell begins. Write a ditto mark as `""""`.
 
 **An input that was cut short may go unnoticed.** If a CSV or move file ends after a whole line, or
 inside a line's last number, it's read as it stands, with frames missing or its last frame wrong.
@@ -65,8 +69,7 @@ inside a line's last number, it's read as it stands, with frames missing or its 
 **A move file** is described in legacy/camera_move.py, which has the old writer and reader.
 
 **The intended motion** between two frames is an even turn about one axis, the shorter way round.
-The old reader is compared with it at both frames and each eighth of the way, and also at the point
-where it strays farthest, which a search finds to within 0.001°.
+A step's size in the report is the farthest that the old reader strays from it, to within 0.001°.
 
 An hour of film takes up to about 10 seconds. That includes shots on and beside gimbal lock, steady or
 noisy, at any tolerance. Two kinds of whip pan take longer: up to 20 seconds for exactly half a turn on
@@ -98,7 +101,7 @@ The file has to be one that the old reader accepts. Its frame numbers have to be
 zero, and its angles whole thousandths within 10^9 of zero. Its shot is the orientation that the old
 reader shows on each frame.
 
-    $ tmp/main old.move --check
+    $ tmp/main examples/old.move --check
     5 frames, axis order xyz
     1 jump, 1 swing
     jump: frames 2 to 3
@@ -108,7 +111,7 @@ A **jump** is a step on which a stored angle changes by more than 180°. Any oth
 and may be a swing. Checking exits with 0 if it finds neither, 1 if it finds either, and 2 for an
 error, such as `--out` or a CSV shot. `--swing` applies, but `--order` and `--tolerance` don't.
 
-    $ tmp/main old.move --out new.move --order xyz
+    $ tmp/main examples/old.move --out tmp/new.move --order xyz
     before: axis order xyz, 1 jump, 1 swing
     5 frames, axis order xyz
     worst error on a frame: 0.000° (tolerance 0.010°)
@@ -142,69 +145,30 @@ take half as long again if every step swings, and longer still for a fast spin w
 million frames take 1.2 GB.
 
 ## How sure it is
-**Checked on every run, before anything is saved**
-- The old reader finds exactly the chosen order, frames and angles in the file's text.
-- On every frame, it points the camera within `--tolerance` of the shot.
+**Every run checks its file before saving it.** The old reader has to find exactly the chosen order,
+frames and angles, and point the camera within the tolerance on every frame.
 
-**Proved, of any file that the command saves**
-- It passed both of those checks. Neither can be skipped.
-- It has the frame number of each row of the shot, or each line of the repaired file, exactly once,
-  and no others.
-- None of its angles jumps by more than half a turn between neighboring frames.
-- It names one axis order, which is among those that `--order` gave, if it gave any.
-- Every angle has the number of places that `--places` gave, or else three. Zero has no minus sign.
-- With `--places`, each angle is the chosen three-place angle, rounded to the nearest. A half goes
-  away from zero unless that would make a jump. The move is planned with the limits that were given,
-  unless one was found to be outside the tolerance. A repair is never saved with `--places`.
-- It's saved to `--out`, and only after the system has said that this isn't the shot. No other file
-  is written, and none at all with `--check`.
+**These things are proved,** for every input:
+- No file is saved without passing that check. Only `--out` is written, never with `--check`, and only
+  after the system has said that it isn't the input.
+- A saved file has each of the input's frame numbers exactly once, and no others. It has one permitted
+  axis order, and no angle jumps by more than half a turn.
+- Its angles have the number of places that you asked for, rounded as described above.
+- Every step that isn't a jump is measured, and a report lists just the jumps and the swings that were
+  found. Once that report is printed, the exit code is 1 exactly when it lists something.
+- If a file has no jumps and its order is permitted, a repair doesn't increase how far it was measured
+  to stray beyond the swing limit in total. If it has no swings either, its order and angles are kept.
+  Any other file may gain swings.
+- A half turn that a repair is found to reverse is listed, unless it was a jump or a swing already.
+- Repair refuses a turn as keyed by hand in just the case that's described above.
 
-**Proved, of a repair**
-- It's refused as a turn keyed by hand exactly when an angle jumps across skipped frame numbers, and
-  is beyond ±180° at either end. Other turns that were keyed by hand aren't protected.
-- A file with no jumps, in a permitted order, keeps its order and angles if it has no swings. If it
-  has swings, it's only changed to a move that has none, or that strays less beyond the swing limit
-  in total. A file with a jump, or in an order that isn't permitted, may gain swings.
-- It's held to the file's direction on just the steps that were neither jumps nor swings. Any of those
-  that it's found to reverse is listed as a swing. Telling which way a half turn goes is only tested.
-
-**Proved, of reports and exit codes**
-- A write or a repair measures every step between neighboring frames, and lists just those that are
-  over `--swing` or reverse a half turn. It exits with 1 if it saved the move and lists a swing, 0 if
-  it saved the move and lists none, and otherwise 2.
-- `--check` lists every jump, and calls no other step a jump. It measures the other steps, and lists
-  the swings that it finds along with the jumps, in frame order. It then exits with 1 if it lists
-  anything, and 0 if not.
-
-**What the proofs leave out**
-- Wherever they speak of a swing, they mean what the command measured. That it measures correctly is
-  only tested.
-- They start from the rows and options once those are parsed, or from the frames and angles that the
-  old reader found. They end at the text that's handed over to be saved or printed.
-- They don't say that a valid input is accepted.
-- They don't cover the exit code after `--help`, a crash or a report that can't be printed.
-
-**Only tested**
-- That a valid shot is written, with any options, unless fewer places take it outside a tolerance
-  that's below 0.02, 0.2 or 2.
-- That `--places` doesn't change the move if the usual one fits, and is refused with `--check`.
-- That each line of a CSV shot gives a row, or the shot is refused, as it is for a line break in a cell.
-- That a measurement is within 0.001° of the worst that the old reader strays. The search rests on
-  bounds that are argued in src/peak.stet, and not proved. Separate Python checks the built command
-  on tumbles, on steps of any size and beside gimbal lock.
-- That checking, and a repair's comparisons, give a step the size that a write's report would. For
-  speed they blend the angles themselves, and only ask the old reader where that could change the
-  last digit. The move that's saved is always played through the old reader in full.
-- Telling a move file from CSV, its limits, and taking its shot from the old reader.
-- That a repair keeps the file's order when it can, starts from its first frame's angles, and uses a
-  better move when it has planned one.
-- That the shortcuts in planning and measuring change no file or report, and that a shot beside gimbal
-  lock takes at most three times as long as an ordinary one, or six for the two kinds of whip pan.
-- Parsing the CSV and the options, all the trigonometry (which the tolerance check uses too), the
-  Python, and each report's lines above its list.
-- That the chosen angles are smooth. Of the moves that the command tries, it picks one with no swings
-  if there is one. At gimbal lock it tries only a few of the endless choices, so it can flag a swing
-  that another would just have avoided. Within 15° of the pole, a test finds one of those few within
-  25% of the best.
-- That a crash, a full disk or a second run leaves a whole move file, and that a link to the shot
-  is recognized as the shot.
+**The rest is only tested.** That includes these things:
+- The measurements are right, and checking gets the same sizes as writing. The proofs take on trust the
+  trigonometry behind the tolerance, the swings and the direction of a half turn.
+- The options, the CSV and a move file are read correctly. The proofs start from what was read.
+- A valid input is accepted, and a tolerance of 0.02, 0.2 or 2 is enough for fewer places.
+- The chosen angles are smooth. At gimbal lock the command tries only a few of the endless choices, so
+  it can flag a swing that another choice would just have avoided.
+- A repair keeps the file's order and first angles when it can.
+- The figures and counts at the top of a report are right.
+- A crash, a full disk or a second run leaves a whole move file, and a link to the input is recognized.

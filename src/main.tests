@@ -19,16 +19,7 @@ const graze = """
   """
 
 // A pan whose stored angle wraps round after frame 2, and then whips.
-pub const old_move = """
-  camera-move 1
-  order xyz
-  1 0.000 0.000 170.000
-  2 0.000 0.000 179.000
-  3 0.000 0.000 -172.000
-  4 0.000 20.000 -152.000
-  5 0.000 22.000 -150.000
-
-  """
+pub const old_move: [u8] = embed "../examples/old.move"
 
 const turn: [u8] = embed "../examples/turn.csv"
 

@@ -1,5 +1,5 @@
 // Checking a move file.
-import server/scenarios { CommandResult, read_file, run_command }
+import server/scenarios { CommandResult, read_file, read_file_bytes, run_command }
 import ../main { move_with, old_move, run_on, with_tool }
 
 test "checking lists jumps and swings, whatever --order and --tolerance say" with scenarios {
@@ -13,7 +13,7 @@ test "checking lists jumps and swings, whatever --order and --tolerance say" wit
 
       """
     expect run_command("old.move --check{options}") == CommandResult { exit_code: 1, stdout }
-    expect read_file("old.move") == old_move and read_file("out.move") == "earlier"
+    expect read_file_bytes("old.move") == old_move and read_file("out.move") == "earlier"
   })
 }
 

@@ -1,6 +1,6 @@
 // What the command leaves on the disk when it refuses a run, fails, or runs twice at once.
 import server/scenarios {
-  CommandResult, check_all_or_nothing, check_concurrent, read_file, run_command,
+  CommandResult, check_all_or_nothing, check_concurrent, read_file, read_file_bytes, run_command,
 }
 import ../main { old_move, pan, with_tool }
 import ../old_module { OldMove }
@@ -35,7 +35,7 @@ test "a refused run says why, and changes no file" with scenarios {
   with_tool(() => {
     expect run_command(command) == CommandResult { exit_code: 2, stderr: "movewriter: {message}\n" }
     expect read_file("out.move") == "earlier" and read_file("pan.csv") == pan
-    expect read_file("old.move") == old_move
+    expect read_file_bytes("old.move") == old_move
   })
 }
 

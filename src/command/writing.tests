@@ -40,7 +40,21 @@ test "a swing that remains is flagged, and the move is still written" with scena
   })
 }
 
-test "the README's example lists each swing, and the worst of them" with scenarios {
+test "the README's first example goes on over the pole" with scenarios {
+  with_tool(() => {
+    expect run_command("turn.csv -o new.move") == reported(5, :xyz, between: 0.017)
+    expect_lines("""
+      1001 1.000 82.000 176.000
+      1002 1.000 86.000 178.000
+      1003 1.000 90.000 180.000
+      1004 1.000 94.000 182.000
+      1005 1.000 98.000 184.000
+
+      """)
+  })
+}
+
+test "the README's second example lists each swing, and the worst of them" with scenarios {
   with_tool(() => {
     stdout = """
       5 frames, axis order zyx
